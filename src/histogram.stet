@@ -1,0 +1,65 @@
+// Counts of requests by how long they took. Buckets may overlap, so histograms with different edges
+// merge without anyone having to guess how a bucket's requests divide.
+import server/store
+
+// Durations are whole nanoseconds. A request may take longer than this, but no edge is higher.
+pub const highest_edge = 1_000_000_000_000_000
+
+// These stand for the open ends of a histogram's first and last buckets.
+pub const no_lower_edge = -1
+pub const no_upper_edge = highest_edge + 1
+
+pub type Edge = Int where 0 <= it <= highest_edge
+pub type EdgeOrEnd = Int where no_lower_edge <= it <= no_upper_edge
+pub type Count = Int where it >= 0
+
+// The durations that are longer than `above`, and no longer than `up_to`.
+pub data Range { above: EdgeOrEnd, up_to: EdgeOrEnd } where above < up_to
+pub Range is Ordered
+
+pub data Bucket { range: Range, count: Count }
+
+// The buckets are in the order of their ranges. None is empty, and no two have the same range.
+pub type Histogram { pub readonly buckets: List<Bucket> = [] }
+pub Histogram is store.Row
+
+pub fn Histogram.empty() -> Histogram { Histogram {} }
+
+// `counts[i]` is the bucket that ends at `edges[i]`, and the last count is of all that's slower.
+pub fn Histogram.from_edges(edges: [Edge], counts: [Count]) -> Histogram {
+  require counts.size == edges.size + 1, are_rising(edges)
+  claim result.total() == counts.sum()
+
+  var histogram = Histogram {}
+  for at, count in counts { histogram.add(Bucket { range: range_at(edges, at), count }) }
+  histogram
+}
+
+pub fn are_rising(edges: [Edge]) -> Bool {
+  every at in 1..edges.size { edges[at - 1] < edges[at] }
+}
+
+fn range_at(edges: [Edge], at: Int) -> Range {
+  Range {
+    above: if at == 0 { no_lower_edge } else { edges[at - 1] },
+    up_to: if at == edges.size { no_upper_edge } else { edges[at] },
+  }
+}
+
+pub fn Histogram.total(self) -> Count { @buckets.sum(bucket => bucket.count) }
+
+pub fn Histogram.merge(edit self, other: Histogram) {
+  claim @total() == (old self).total() + other.total()
+
+  for bucket in other.buckets { @add(bucket) }
+}
+
+fn Histogram.add(edit self, bucket: Bucket) {
+  if bucket.count == 0 { return }
+  at = @buckets.partition_point(each => each.range < bucket.range)
+  if at < @buckets.size and @buckets[at].range == bucket.range {
+    @buckets[at].count += bucket.count
+  } else {
+    @buckets.insert(at, bucket)
+  }
+}

@@ -1,0 +1,44 @@
+// The route by which servers post their histograms.
+import error
+import json { Json }
+import server/http { Anyone, Created, NoLimit, Request, Response }
+import server/rules
+import server/verbs { Verbs }
+import ./calendar { Slot }
+import ./histogram { Count, Histogram, are_rising }
+import ./millis { Millis }
+import ./state { Name, database }
+
+pub fn add_routes(edit router: http.Router<()>) { router.write("POST /histograms", post) }
+
+type Edges = List<Millis> where it.size <= 1000, "can't have more than 1000 edges"
+type PostedCount = Int where 0 <= it <= 1_000_000_000
+
+data Posted is Json { server: Name, minute: Moment, edges_ms: Edges, counts: List<PostedCount> }
+data Receipt is Json { requests: Count }
+
+fn post(_: Anyone<NoLimit>, request: Request, posted: Posted) -> Response {
+  minute = Slot.containing(:minute, posted.minute)
+  if minute.start != posted.minute {
+    fail error.with_field(error.bad_request("must be the start of a minute"), "minute")
+  }
+
+  added = posted.histogram()
+  database.write(request, rules.no_caller(), (state, _) => {
+    state.add_histogram(posted.server, minute, added)
+    Created(Receipt { requests: added.total() }).respond()
+  })
+}
+
+fn Posted.histogram(self) -> Histogram {
+  edges = @edges_ms.map(edge => millis.to_edge(edge))
+  if not are_rising(edges) {
+    fail error.with_field(error.bad_request("must each be higher than the last"), "edges_ms")
+  }
+
+  if @counts.size != edges.size + 1 {
+    fail error.with_field(error.bad_request("must have one more item than edges_ms"), "counts")
+  }
+
+  Histogram.from_edges(edges, @counts.map(count => Count(count)))
+}
