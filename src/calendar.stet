@@ -12,3 +12,10 @@ pub data Slot { grain: Grain, start: Moment }
 pub fn Slot.containing(grain: Grain, moment: Moment) -> Slot {
   Slot { grain, start: moment.round_down(grain.length) }
 }
+
+pub fn Slot.end(self) -> Moment { @start + @grain.length }
+
+// The moments from `from` on, and before `to`.
+pub data Period { from: Moment, to: Moment } where from < to
+
+pub fn Period.covers(self, slot: Slot) -> Bool { @from <= slot.start and slot.end() <= @to }

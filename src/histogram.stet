@@ -20,7 +20,9 @@ pub Range is Ordered
 pub data Bucket { range: Range, count: Count }
 
 // The buckets are in the order of their ranges. None is empty, and no two have the same range.
-pub type Histogram { pub readonly buckets: List<Bucket> = [] }
+pub type Histogram { pub readonly buckets: List<Bucket> = [], pub readonly total: Count = 0 }
+  claim @total == @buckets.sum(bucket => bucket.count)
+
 pub Histogram is store.Row
 
 pub fn Histogram.empty() -> Histogram { Histogram {} }
@@ -28,7 +30,7 @@ pub fn Histogram.empty() -> Histogram { Histogram {} }
 // `counts[i]` is the bucket that ends at `edges[i]`, and the last count is of all that's slower.
 pub fn Histogram.from_edges(edges: [Edge], counts: [Count]) -> Histogram {
   require counts.size == edges.size + 1, are_rising(edges)
-  claim result.total() == counts.sum()
+  claim result.total == counts.sum()
 
   var histogram = Histogram {}
   for at, count in counts { histogram.add(Bucket { range: range_at(edges, at), count }) }
@@ -46,10 +48,8 @@ fn range_at(edges: [Edge], at: Int) -> Range {
   }
 }
 
-pub fn Histogram.total(self) -> Count { @buckets.sum(bucket => bucket.count) }
-
 pub fn Histogram.merge(edit self, other: Histogram) {
-  claim @total() == (old self).total() + other.total()
+  claim @total == old @total + other.total
 
   for bucket in other.buckets { @add(bucket) }
 }
@@ -62,4 +62,6 @@ fn Histogram.add(edit self, bucket: Bucket) {
   } else {
     @buckets.insert(at, bucket)
   }
+
+  @total += bucket.count
 }

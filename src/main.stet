@@ -11,10 +11,14 @@ import server/http
 import server/saved_state
 import server/saved_state_disk
 import ./posting
+import ./reports
 import ./state { database }
 
 fn add_routes(edit router: http.Router<()>) {
   posting.add_routes(edit router)
+
+  // A question about many servers or a long period may read millions of rows.
+  router.with(http.Options { slow: :cut }, group => reports.add_routes(edit group))
   router.health("/healthz", () => true)
 }
 

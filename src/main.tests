@@ -1,6 +1,7 @@
 // These tests run the real server on a simulated network, disk and clock, which starts just after
 // 2027-03-01T09:00:00Z.
-import server/scenarios { Reply, anonymous }
+import tasks
+import server/scenarios { Reply, anonymous, power_loss, start }
 
 with scenarios
 
@@ -41,5 +42,84 @@ test "a malformed histogram is refused" {
     expect refused_field(post("a", eight, "[1]", "[1]")) == "counts"
     expect refused_field(post("a", eight, "[1]", "[1,-1]")) == "counts[1]"
     expect refused_field(post("a", eight, "[1]", "[1,1000000001]")) == "counts[1]"
+  })
+}
+
+fn get(path: Str) -> Reply { anonymous().get(path) }
+
+// Returns the query for a period of 2027-03-01.
+fn between(from: Str, to: Str) -> Text { "from=2027-03-01T{from}Z&to=2027-03-01T{to}Z" }
+
+const morning = between("00:00:00", "12:00:00")
+
+fn count_of(group: Str) -> Int {
+  get("/histogram?{morning}&{group}").int_at("requests.at_least")
+}
+
+test "histograms with different edges are merged" {
+  with_server(() => {
+    _ = post("web-1", eight, "[100, 500]", "[5, 2, 0]")
+    _ = post("web-2", "2027-03-01T08:30:00Z", "[100, 250.5]", "[4, 0, 1]")
+    expect get("/histogram?{morning}&server=*").body
+      == `{"servers":["web-1","web-2"],"requests":{"at_least":12,"at_most":12},"buckets":[`
+        + `{"above_ms":null,"up_to_ms":100,"count":9},{"above_ms":100,"up_to_ms":500,"count":2},`
+        + `{"above_ms":250.5,"up_to_ms":null,"count":1}],"borderline_buckets":[]}`
+  })
+}
+
+test "a server is counted once, however many patterns name it" {
+  with_server(() => {
+    _ = post("web-1", eight, "[]", "[1]")
+    _ = post("web-10", eight, "[]", "[2]")
+    _ = post("db", eight, "[]", "[4]")
+    expect count_of("server=web-1") == 1
+    expect count_of("server=web-*&server=web-1&server=web-1") == 3
+    expect count_of("server=web-1&server=db&server=gone") == 5
+    expect count_of("server=*") == 7
+    expect get("/servers").json_at("servers.0") == `{"name":"db","requests":4}`
+  })
+}
+
+test "a minute that the period cuts is borderline, and one that it only touches is left out" {
+  with_server(() => {
+    for minute, count in [1, 2, 4, 8] {
+      _ = post("a", "2027-03-01T08:0{minute}:00Z", "[]", "[{count}]")
+    }
+
+    requests = get("/histogram?server=a&{between("08:01:00", "08:03:00")}").json_at("requests")
+    expect requests == `{"at_least":6,"at_most":6}`
+    cut = get("/histogram?server=a&{between("08:00:59", "08:03:01")}")
+    expect cut.json_at("requests") == `{"at_least":6,"at_most":15}`
+    expect cut.int_at("borderline_buckets.0.count") == 9
+  })
+}
+
+test "a question needs a period and a group" {
+  with_server(() => {
+    expect refused_field(get("/histogram?{morning}")) == "server"
+    expect refused_field(get("/histogram?{morning}&server=a**")).starts_with("server")
+    expect refused_field(get("/histogram?server=a&{between("08:00:00", "08:00:00")}")) == "to"
+  })
+}
+
+test "programs that post for the same server and minute at once are all counted" {
+  with_server(() => {
+    _ = simulate(only: [], () => tasks.map_index(3, i => post("a", eight, "[{i}]", "[1,1]")))
+    expect count_of("server=a") == 6
+  })
+}
+
+fn post_under_key() -> Reply {
+  client = anonymous().with_header("idempotency-key", "a-0800")
+  client.post("/histograms", histogram_json("a", eight, "[10]", "[3,4]"))
+}
+
+test "whatever fails, a retry is counted once, and outlasts a power loss" {
+  with_server(() => {
+    _ = simulate(() => post_under_key())
+    expect post_under_key().status() == 201
+    power_loss()
+    start([])
+    expect count_of("server=a") == 7
   })
 }

@@ -1,13 +1,14 @@
 // The route by which servers post their histograms.
-import error
 import json { Json }
 import server/http { Anyone, Created, NoLimit, Request, Response }
 import server/rules
 import server/verbs { Verbs }
 import ./calendar { Slot }
 import ./histogram { Count, Histogram, are_rising }
+import ./inputs { invalid }
 import ./millis { Millis }
-import ./state { Name, database }
+import ./names { Name }
+import ./state { database }
 
 pub fn add_routes(edit router: http.Router<()>) { router.write("POST /histograms", post) }
 
@@ -19,25 +20,23 @@ data Receipt is Json { requests: Count }
 
 fn post(_: Anyone<NoLimit>, request: Request, posted: Posted) -> Response {
   minute = Slot.containing(:minute, posted.minute)
-  if minute.start != posted.minute {
-    fail error.with_field(error.bad_request("must be the start of a minute"), "minute")
-  }
+  if minute.start != posted.minute { fail invalid("minute", "must be the start of a minute") }
 
   added = posted.histogram()
   database.write(request, rules.no_caller(), (state, _) => {
-    state.add_histogram(posted.server, minute, added)
-    Created(Receipt { requests: added.total() }).respond()
+    state.record(posted.server, minute, added)
+    Created(Receipt { requests: added.total }).respond()
   })
 }
 
 fn Posted.histogram(self) -> Histogram {
   edges = @edges_ms.map(edge => millis.to_edge(edge))
   if not are_rising(edges) {
-    fail error.with_field(error.bad_request("must each be higher than the last"), "edges_ms")
+    fail invalid("edges_ms", "must each be higher than the last")
   }
 
   if @counts.size != edges.size + 1 {
-    fail error.with_field(error.bad_request("must have one more item than edges_ms"), "counts")
+    fail invalid("counts", "must have one more item than edges_ms")
   }
 
   Histogram.from_edges(edges, @counts.map(count => Count(count)))

@@ -1,0 +1,83 @@
+// The routes that combine histograms over a period and a group of servers.
+import json { Json, RawJson }
+import server/http { Anyone, Request }
+import server/verbs { Verbs }
+import ./calendar { Period }
+import ./histogram { Count, Histogram }
+import ./inputs
+import ./millis
+import ./names { Group, Pattern }
+import ./sample { Sample }
+import ./state { State, database }
+
+pub fn add_routes(edit router: http.Router<()>) {
+  router.read("GET /servers", list_servers)
+  router.read("GET /histogram", show_histogram)
+}
+
+data ServerView { name: Text, requests: Count }
+data Servers is Json { servers: List<ServerView> }
+
+fn list_servers(_: Anyone, request: Request) -> Servers {
+  database.read(request, state => Servers {
+    servers: state.reported.all().map(row => ServerView { name: row.key(), requests: row.value() }),
+  })
+}
+
+// What was found for a question, along with the servers that it came from.
+data Findings { sample: Sample = Sample {}, servers: List<Text> = [] }
+
+fn gather(state: State, group: [Pattern], period: Period) -> Findings {
+  var found = Findings {}
+  for server in state.servers_in(group) {
+    var has_posted = false
+    state.scan(server, period, (slot, histogram) => {
+      has_posted = true
+      edit part = if period.covers(slot) { found.sample.inside } else { found.sample.borderline }
+      part.merge(histogram)
+    })
+
+    if has_posted { found.servers.push(server) }
+  }
+
+  found
+}
+
+data RequestCount { at_least: Count, at_most: Count }
+
+fn request_count(sample: Sample) -> RequestCount {
+  RequestCount { at_least: sample.fewest_requests(), at_most: sample.most_requests() }
+}
+
+data HistogramQuery is http.Query { from: Moment, to: Moment, server: Group }
+
+data BucketView { above_ms: RawJson?, up_to_ms: RawJson?, count: Count }
+BucketView is Json { writes_null = true }
+
+data HistogramView is Json {
+  servers: List<Text>,
+  requests: RequestCount,
+  buckets: List<BucketView>,
+  borderline_buckets: List<BucketView>,
+}
+
+fn show_histogram(_: Anyone, request: Request, query: HistogramQuery) -> HistogramView {
+  period = inputs.period(query.from, query.to)
+  database.read(request, state => {
+    Findings { sample, servers } = gather(state, query.server, period)
+    HistogramView {
+      servers,
+      requests: request_count(sample),
+      buckets: bucket_views(sample.inside),
+      borderline_buckets: bucket_views(sample.borderline),
+    }
+  })
+}
+
+fn bucket_views(histogram: Histogram) -> List<BucketView> {
+  histogram.buckets.map(bucket => BucketView {
+    above_ms: millis.from_edge(bucket.range.above),
+    up_to_ms: millis.from_edge(bucket.range.up_to),
+    count: bucket.count,
+  })
+}
