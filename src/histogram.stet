@@ -65,3 +65,22 @@ fn Histogram.add(edit self, bucket: Bucket) {
 
   @total += bucket.count
 }
+
+// How many requests are known to be within a limit, known to be over it, or in a bucket that
+// straddles it.
+pub data Tally { fast: Count = 0, unsure: Count = 0, slow: Count = 0 }
+
+pub fn Histogram.tally(self, limit: Edge) -> Tally {
+  var tally = Tally {}
+  for bucket in @buckets {
+    if bucket.range.up_to <= limit {
+      tally.fast += bucket.count
+    } else if bucket.range.above >= limit {
+      tally.slow += bucket.count
+    } else {
+      tally.unsure += bucket.count
+    }
+  }
+
+  tally
+}

@@ -123,3 +123,18 @@ test "whatever fails, a retry is counted once, and outlasts a power loss" {
     expect count_of("server=a") == 7
   })
 }
+
+test "percentiles are bounded across mismatched edges" {
+  with_server(() => {
+    _ = post("web-1", eight, "[100, 500]", "[80, 10, 0]")
+    _ = post("web-2", eight, "[50, 250.5]", "[0, 9, 1]")
+    expect get("/percentiles?{morning}&server=web-*&p=50&p=95&p=99.9").json_at("percentiles")
+      == `[{"percentile":50,"above_ms":null,"up_to_ms":100},`
+        + `{"percentile":95,"above_ms":100,"up_to_ms":500},`
+        + `{"percentile":99.9,"above_ms":250.5,"up_to_ms":null}]`
+
+    expect get("/percentiles?{morning}&server=db&p=50").json_at("percentiles") == "[]"
+    bad = each("", "&p=0", "&p=100.1", "&p=99.99999")
+    expect refused_field(get("/percentiles?{morning}&server=*{bad}")).starts_with("p")
+  })
+}

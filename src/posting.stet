@@ -6,7 +6,7 @@ import server/verbs { Verbs }
 import ./calendar { Slot }
 import ./histogram { Count, Histogram, are_rising }
 import ./inputs { invalid }
-import ./millis { Millis }
+import ./numbers { Millis }
 import ./names { Name }
 import ./state { database }
 
@@ -30,7 +30,7 @@ fn post(_: Anyone<NoLimit>, request: Request, posted: Posted) -> Response {
 }
 
 fn Posted.histogram(self) -> Histogram {
-  edges = @edges_ms.map(edge => millis.to_edge(edge))
+  edges = @edges_ms.map(edge => numbers.to_edge(edge))
   if not are_rising(edges) {
     fail invalid("edges_ms", "must each be higher than the last")
   }

@@ -3,9 +3,10 @@ import json { Json, RawJson }
 import server/http { Anyone, Request }
 import server/verbs { Verbs }
 import ./calendar { Period }
+import ./evidence { Percent }
 import ./histogram { Count, Histogram }
 import ./inputs
-import ./millis
+import ./numbers
 import ./names { Group, Pattern }
 import ./sample { Sample }
 import ./state { State, database }
@@ -13,6 +14,7 @@ import ./state { State, database }
 pub fn add_routes(edit router: http.Router<()>) {
   router.read("GET /servers", list_servers)
   router.read("GET /histogram", show_histogram)
+  router.read("GET /percentiles", show_percentiles)
 }
 
 data ServerView { name: Text, requests: Count }
@@ -76,8 +78,39 @@ fn show_histogram(_: Anyone, request: Request, query: HistogramQuery) -> Histogr
 
 fn bucket_views(histogram: Histogram) -> List<BucketView> {
   histogram.buckets.map(bucket => BucketView {
-    above_ms: millis.from_edge(bucket.range.above),
-    up_to_ms: millis.from_edge(bucket.range.up_to),
+    above_ms: numbers.edge_json(bucket.range.above),
+    up_to_ms: numbers.edge_json(bucket.range.up_to),
     count: bucket.count,
   })
+}
+
+type Percents = List<Percent> where 1 <= it.size <= 100, "must have 1 to 100 percentiles"
+
+data PercentilesQuery is http.Query { from: Moment, to: Moment, server: Group, p: Percents }
+
+data BoundsView { percentile: RawJson, above_ms: RawJson?, up_to_ms: RawJson? }
+BoundsView is Json { writes_null = true }
+
+data Percentiles is Json {
+  servers: List<Text>,
+  requests: RequestCount,
+  percentiles: List<BoundsView>,
+}
+
+fn show_percentiles(_: Anyone, request: Request, query: PercentilesQuery) -> Percentiles {
+  period = inputs.period(query.from, query.to)
+  database.read(request, state => {
+    Findings { sample, servers } = gather(state, query.server, period)
+    percentiles = query.p.filter_map(percent => bounds_view(sample, percent))
+    Percentiles { servers, requests: request_count(sample), percentiles }
+  })
+}
+
+fn bounds_view(sample: Sample, percent: Percent) -> BoundsView? {
+  bounds = try sample.bounds(percent)
+  BoundsView {
+    percentile: numbers.percent_json(percent),
+    above_ms: numbers.edge_json(bounds.above),
+    up_to_ms: numbers.edge_json(bounds.up_to),
+  }
 }

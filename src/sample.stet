@@ -1,5 +1,6 @@
 // What's known about the requests of one period.
-import ./histogram { Count, Histogram }
+import ./evidence { Evidence, Percent }
+import ./histogram { Count, Edge, EdgeOrEnd, Histogram, Range, no_upper_edge }
 
 pub data Sample {
   // The requests that are certainly in the period.
@@ -11,3 +12,28 @@ pub data Sample {
 
 pub fn Sample.fewest_requests(self) -> Count { @inside.total }
 pub fn Sample.most_requests(self) -> Count { @inside.total + @borderline.total }
+
+pub fn Sample.evidence(self, limit: Edge) -> Evidence {
+  Evidence { inside: @inside.tally(limit), borderline: @borderline.tally(limit) }
+}
+
+// Returns the narrowest range that has to hold the percentile, or none if there were no requests.
+pub fn Sample.bounds(self, percent: Percent) -> Range? {
+  if @most_requests() == 0 { return none }
+  highest = lowest_limit(no_upper_edge, limit => @evidence(limit).is_enough_at_worst(percent))
+  lowest = lowest_limit(highest, limit => @evidence(limit).is_enough_at_best(percent))
+  Range { above: lowest - 1, up_to: highest }
+}
+
+// Finds the limit at which `passes` turns true by bisection, or returns `end` if it doesn't before.
+fn lowest_limit(end: EdgeOrEnd, passes: fn(Edge) -> Bool) -> EdgeOrEnd {
+  require end >= 0
+
+  var low = 0, high = Int(end)
+  while low < high {
+    middle = (low + high) / 2
+    if passes(middle) { high = middle } else { low = middle + 1 }
+  }
+
+  high
+}

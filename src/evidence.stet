@@ -1,0 +1,26 @@
+// What the buckets show about one limit, and whether enough requests were within it.
+import ./histogram { Tally }
+
+pub type Percent = Decimal(4) where 0 < it <= 100
+
+const all_percent: Percent = 100
+
+// The tallies of a Sample's two parts.
+pub data Evidence { inside: Tally = Tally {}, borderline: Tally = Tally {} }
+
+// In the worst case, every unsure request was slow, and the period had none of the borderline
+// requests that were fast, but all of the others.
+pub fn Evidence.is_enough_at_worst(self, percent: Percent) -> Bool {
+  slow = @inside.slow + @inside.unsure + @borderline.slow + @borderline.unsure
+  is_enough(@inside.fast, slow, percent)
+}
+
+// The best case is the reverse. It takes at least one request to be within the limit.
+pub fn Evidence.is_enough_at_best(self, percent: Percent) -> Bool {
+  fast = @inside.fast + @inside.unsure + @borderline.fast + @borderline.unsure
+  fast > 0 and is_enough(fast, @inside.slow, percent)
+}
+
+fn is_enough(fast: Int, slow: Int, percent: Percent) -> Bool {
+  i128(fast) * all_percent.units >= (i128(fast) + slow) * percent.units
+}
