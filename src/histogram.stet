@@ -25,16 +25,53 @@ pub type Histogram { pub readonly buckets: List<Bucket> = [], pub readonly total
 
 pub Histogram is store.Row
 
+// How many requests the buckets show to be within the limit, and to be over it.
+pub spec fn known_within(buckets: [Bucket], limit: Int) -> Int {
+  buckets.sum(bucket => if bucket.range.up_to <= limit { bucket.count } else { 0 })
+}
+
+pub spec fn known_over(buckets: [Bucket], limit: Int) -> Int {
+  buckets.sum(bucket => if bucket.range.above >= limit { bucket.count } else { 0 })
+}
+
 pub fn Histogram.empty() -> Histogram { Histogram {} }
 
 // `counts[i]` is the bucket that ends at `edges[i]`, and the last count is of all that's slower.
 pub fn Histogram.from_edges(edges: [Edge], counts: [Count]) -> Histogram {
   require counts.size == edges.size + 1, are_rising(edges)
   claim result.total == counts.sum()
+  claim every limit: Edge {
+    known_within(result.buckets, limit) == posted_within(edges, counts, limit)
+      and known_over(result.buckets, limit) == posted_over(edges, counts, limit)
+  }
 
   var histogram = Histogram {}
-  for at, count in counts { histogram.add(Bucket { range: range_at(edges, at), count }) }
+  for at, count in counts {
+    invariant histogram.total == counts[..at].sum()
+    invariant every limit: Edge {
+      known_within(histogram.buckets, limit) == posted_within(edges, counts[..at], limit)
+        and known_over(histogram.buckets, limit) == posted_over(edges, counts[..at], limit)
+    }
+
+    histogram.add(Bucket { range: range_at(edges, at), count })
+  }
+
   histogram
+}
+
+// The same two numbers, for a histogram as it's posted.
+pub spec fn posted_within(edges: [Edge], counts: [Count], limit: Int) -> Int {
+  count = counts.last() else return 0
+  at = counts.size - 1
+  is_within = at < edges.size and edges[at] <= limit
+  posted_within(edges, counts[..at], limit) + if is_within { count } else { 0 }
+}
+
+pub spec fn posted_over(edges: [Edge], counts: [Count], limit: Int) -> Int {
+  count = counts.last() else return 0
+  at = counts.size - 1
+  is_over = 0 < at <= edges.size and edges[at - 1] >= limit
+  posted_over(edges, counts[..at], limit) + if is_over { count } else { 0 }
 }
 
 pub fn are_rising(edges: [Edge]) -> Bool {
@@ -48,13 +85,30 @@ fn range_at(edges: [Edge], at: Int) -> Range {
   }
 }
 
+// Merging forgets nothing that either histogram showed.
 pub fn Histogram.merge(edit self, other: Histogram) {
   claim @total == old @total + other.total
+  claim shows_both(@buckets, old @buckets, other.buckets)
 
-  for bucket in other.buckets { @add(bucket) }
+  for at, bucket in other.buckets {
+    invariant @total == old @total + other.buckets[..at].sum(each => each.count)
+    invariant shows_both(@buckets, old @buckets, other.buckets[..at])
+
+    @add(bucket)
+  }
+}
+
+pub spec fn shows_both(merged: [Bucket], first: [Bucket], second: [Bucket]) -> Bool {
+  every limit: Edge {
+    known_within(merged, limit) == known_within(first, limit) + known_within(second, limit)
+      and known_over(merged, limit) == known_over(first, limit) + known_over(second, limit)
+  }
 }
 
 fn Histogram.add(edit self, bucket: Bucket) {
+  claim @total == old @total + bucket.count
+  claim shows_both(@buckets, old @buckets, [bucket])
+
   if bucket.count == 0 { return }
   at = @buckets.partition_point(each => each.range < bucket.range)
   if at < @buckets.size and @buckets[at].range == bucket.range {
@@ -71,8 +125,13 @@ fn Histogram.add(edit self, bucket: Bucket) {
 pub data Tally { fast: Count = 0, unsure: Count = 0, slow: Count = 0 }
 
 pub fn Histogram.tally(self, limit: Edge) -> Tally {
+  claim result.fast == known_within(@buckets, limit) and result.slow == known_over(@buckets, limit)
+  claim result.fast + result.unsure + result.slow == @total
+
   var tally = Tally {}
-  for bucket in @buckets {
+  for at, bucket in @buckets {
+    invariant tally.fast + tally.unsure + tally.slow == @buckets[..at].sum(each => each.count)
+
     if bucket.range.up_to <= limit {
       tally.fast += bucket.count
     } else if bucket.range.above >= limit {

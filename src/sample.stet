@@ -1,6 +1,6 @@
 // What's known about the requests of one period.
 import ./evidence { Evidence, Percent }
-import ./histogram { Count, Edge, EdgeOrEnd, Histogram, Range, no_upper_edge }
+import ./histogram { Count, Edge, EdgeOrEnd, Histogram, Range, no_lower_edge, no_upper_edge }
 
 pub data Sample {
   // The requests that are certainly in the period.
@@ -19,6 +19,18 @@ pub fn Sample.evidence(self, limit: Edge) -> Evidence {
 
 // Returns the narrowest range that has to hold the percentile, or none if there were no requests.
 pub fn Sample.bounds(self, percent: Percent) -> Range? {
+  claim (result is none) == (@inside.total + @borderline.total == 0)
+  claim if result is some(range) {
+    (range.up_to == no_upper_edge or @evidence(range.up_to).is_enough_at_worst(percent))
+      and (range.above == no_lower_edge or not @evidence(range.above).is_enough_at_best(percent))
+  }
+
+  // Neither bound would pass the same test if it were any closer.
+  claim if result is some(range) {
+    (range.up_to == 0 or not @evidence(range.up_to - 1).is_enough_at_worst(percent))
+      and (range.above + 1 == range.up_to or @evidence(range.above + 1).is_enough_at_best(percent))
+  }
+
   if @most_requests() == 0 { return none }
   highest = lowest_limit(no_upper_edge, limit => @evidence(limit).is_enough_at_worst(percent))
   lowest = lowest_limit(highest, limit => @evidence(limit).is_enough_at_best(percent))
@@ -28,6 +40,9 @@ pub fn Sample.bounds(self, percent: Percent) -> Range? {
 // Finds the limit at which `passes` turns true by bisection, or returns `end` if it doesn't before.
 fn lowest_limit(end: EdgeOrEnd, passes: fn(Edge) -> Bool) -> EdgeOrEnd {
   require end >= 0
+  claim 0 <= result <= end
+  claim result == end or passes(result)
+  claim result == 0 or not passes(result - 1)
 
   var low = 0, high = Int(end)
   while low < high {

@@ -1,4 +1,4 @@
-import ./histogram { highest_edge, no_lower_edge }
+import ./histogram { highest_edge }
 
 fn whole(edges: [Edge], counts: [Count]) -> Sample {
   Sample { inside: Histogram.from_edges(edges, counts) }

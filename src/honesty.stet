@@ -1,0 +1,117 @@
+// The service's promises, stated about the requests' true durations, which it never sees. None of
+// this is built into the program.
+//
+// A duration here is a whole number of nanoseconds, of any size.
+part proofs/honesty
+
+import ./evidence { Evidence, Percent }
+import ./histogram {
+  Count, Edge, Histogram, Tally, are_rising, known_over, known_within, posted_over, posted_within,
+  no_lower_edge, no_upper_edge,
+}
+import ./sample { Sample }
+
+spec fn count_within(durations: [Int], limit: Int) -> Int { durations.count(each => each <= limit) }
+
+// Whether at least `percent` of the requests took no longer than the limit.
+pub spec fn is_met(durations: [Int], percent: Percent, limit: Int) -> Bool {
+  within = count_within(durations, limit)
+  is_share(within, durations.size - within, percent)
+}
+
+spec fn is_share(within: Int, over: Int, percent: Percent) -> Bool {
+  within * 100 * 10_000 >= (within + over) * percent.units  // A unit is 0.0001%.
+}
+
+// A percentile is the lowest limit that's met. An empty list has none.
+pub spec fn is_percentile(durations: [Int], percent: Percent, value: Int) -> Bool {
+  is_met(durations, percent, value) and not is_met(durations, percent, value - 1)
+}
+
+// Whether a server that saw these durations would post these counts.
+pub spec fn are_counts_of(edges: [Edge], counts: [Count], durations: [Int]) -> Bool {
+  counts.size == edges.size + 1 and every at in 0..counts.size {
+    counts[at] == durations.count(each => {
+      (at == 0 or edges[at - 1] < each) and (at == edges.size or each <= edges[at])
+    })
+  }
+}
+
+// Whether the histogram counts just these requests, and all that it shows about any limit is true.
+pub spec fn is_true_of(histogram: Histogram, durations: [Int]) -> Bool {
+  histogram.total == durations.size and every limit: Edge {
+    known_within(histogram.buckets, limit) <= count_within(durations, limit)
+      and known_over(histogram.buckets, limit) <= durations.size - count_within(durations, limit)
+  }
+}
+
+pub proof fn posted_histogram_is_true(edges: [Edge], counts: [Count], durations: [Int]) {
+  require are_counts_of(edges, counts, durations), are_rising(edges)
+  claim is_true_of(Histogram.from_edges(edges, counts), durations)
+
+  first_counts_add_up(edges, counts, durations, counts.size)
+  prove every limit: Edge {
+    posted_within(edges, counts, limit) <= count_within(durations, limit)
+      and posted_over(edges, counts, limit) <= durations.size - count_within(durations, limit)
+  } by {
+    first_counts_are_true(edges, counts, durations, counts.size, limit)
+  }
+}
+
+// A claim can't call a method that edits.
+pub fn merged(first: Histogram, second: Histogram) -> Histogram {
+  var both = copy first
+  both.merge(second)
+  both
+}
+
+pub proof fn merged_histogram_is_true(a: Histogram, b: Histogram, in_a: [Int], in_b: [Int]) {
+  require is_true_of(a, in_a), is_true_of(b, in_b)
+  claim is_true_of(merged(a, b), in_a + in_b)
+}
+
+// The true durations behind a Sample. The borderline ones are split by whether they were in the
+// period.
+pub spec data Truth { inside: List<Int>, borderline_in: List<Int>, borderline_out: List<Int> }
+
+pub spec fn Truth.in_period(self) -> [Int] { @inside + @borderline_in }
+
+pub spec fn Truth.fits(self, sample: Sample) -> Bool {
+  is_true_of(sample.inside, @inside)
+    and is_true_of(sample.borderline, @borderline_in + @borderline_out)
+}
+
+pub proof fn percentile_is_within_bounds(
+  sample: Sample,
+  truth: Truth,
+  percent: Percent,
+  value: Int,
+) {
+  require truth.fits(sample), is_percentile(truth.in_period(), percent, value)
+  claim sample.bounds(percent) is some(range)
+    and (range.above == no_lower_edge or range.above < value)
+    and (range.up_to == no_upper_edge or value <= range.up_to)
+
+  range = sample.bounds(percent) else return
+  durations = truth.in_period()
+  if range.up_to != no_upper_edge {
+    extremes_are_extreme(sample.evidence(range.up_to), truth, percent, range.up_to)
+    count_rises(durations, range.up_to, value - 1)
+  }
+
+  if range.above != no_lower_edge {
+    extremes_are_extreme(sample.evidence(range.above), truth, percent, range.above)
+    count_rises(durations, value, range.above)
+  }
+}
+
+// As `is_true_of` and `fits`, for one limit.
+pub spec fn is_tally_of(tally: Tally, durations: [Int], limit: Int) -> Bool {
+  tally.fast + tally.unsure + tally.slow == durations.size
+    and tally.fast <= count_within(durations, limit) <= durations.size - tally.slow
+}
+
+pub spec fn Truth.fits_at(self, evidence: Evidence, limit: Int) -> Bool {
+  is_tally_of(evidence.inside, @inside, limit)
+    and is_tally_of(evidence.borderline, @borderline_in + @borderline_out, limit)
+}

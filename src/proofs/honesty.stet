@@ -1,0 +1,81 @@
+// The lemmas behind the promises.
+part of honesty
+
+// How many of the requests are in the first `n` buckets.
+spec fn in_first(edges: [Edge], durations: [Int], n: Int) -> Int {
+  if n <= 0 {
+    0
+  } else if n > edges.size {
+    durations.size
+  } else {
+    count_within(durations, edges[n - 1])
+  }
+}
+
+proof fn count_is_a_difference(edges: [Edge], counts: [Count], durations: [Int], at: Int) {
+  require are_counts_of(edges, counts, durations), are_rising(edges), 0 <= at < counts.size
+  claim counts[at] == in_first(edges, durations, at + 1) - in_first(edges, durations, at)
+}
+
+proof fn first_counts_add_up(edges: [Edge], counts: [Count], durations: [Int], n: Int) {
+  require are_counts_of(edges, counts, durations), are_rising(edges), 0 <= n <= counts.size
+  claim counts[..n].sum() == in_first(edges, durations, n)
+
+  if n == 0 { return }
+  first_counts_add_up(edges, counts, durations, n - 1)
+  count_is_a_difference(edges, counts, durations, n - 1)
+}
+
+proof fn first_counts_are_true(
+  edges: [Edge],
+  counts: [Count],
+  durations: [Int],
+  n: Int,
+  limit: Int,
+) {
+  require are_counts_of(edges, counts, durations), are_rising(edges), 0 <= n <= counts.size
+  claim posted_within(edges, counts[..n], limit)
+    <= min(in_first(edges, durations, n), count_within(durations, limit))
+  claim posted_over(edges, counts[..n], limit)
+    <= max(in_first(edges, durations, n) - count_within(durations, limit), 0)
+
+  if n == 0 { return }
+  first_counts_are_true(edges, counts, durations, n - 1, limit)
+  count_is_a_difference(edges, counts, durations, n - 1)
+  if n <= edges.size { count_rises(durations, edges[n - 1], limit) }
+  if n > 1 { count_rises(durations, limit, edges[n - 2]) }
+}
+
+proof fn count_rises(durations: [Int], low: Int, high: Int) {
+  claim if low <= high {
+    count_within(durations, low) <= count_within(durations, high)
+  }
+}
+
+// The truth is no worse than the worst case, and no better than the best.
+proof fn extremes_are_extreme(evidence: Evidence, truth: Truth, percent: Percent, limit: Int) {
+  require truth.fits_at(evidence, limit)
+  claim if evidence.is_enough_at_worst(percent) { is_met(truth.in_period(), percent, limit) }
+  claim if truth.in_period().size > 0 and is_met(truth.in_period(), percent, limit) {
+    evidence.is_enough_at_best(percent)
+  }
+
+  Evidence { inside, borderline } = evidence
+  within = count_within(truth.in_period(), limit)
+  over = truth.in_period().size - within
+  most_within = inside.fast + inside.unsure + borderline.fast + borderline.unsure
+  most_over = inside.slow + inside.unsure + borderline.slow + borderline.unsure
+  faster_is_no_worse(inside.fast, most_over, within, over, percent)
+  faster_is_no_worse(within, over, most_within, inside.slow, percent)
+}
+
+proof fn faster_is_no_worse(
+  within: Int,
+  over: Int,
+  more_within: Int,
+  fewer_over: Int,
+  percent: Percent,
+) {
+  require within <= more_within, fewer_over <= over
+  claim if is_share(within, over, percent) { is_share(more_within, fewer_over, percent) }
+}
