@@ -8,11 +8,12 @@ import system
 import server/auth
 import server/config
 import server/http
-import server/saved_state
+import server/jobs
+import server/saved_state { Tx }
 import server/saved_state_disk
 import ./posting
 import ./reports
-import ./state { database }
+import ./state { SlotKey, State, database }
 
 fn add_routes(edit router: http.Router<()>) {
   posting.add_routes(edit router)
@@ -20,7 +21,12 @@ fn add_routes(edit router: http.Router<()>) {
   // A question about many servers or a long period may read millions of rows.
   router.with(http.Options { slow: :cut }, group => reports.add_routes(edit group))
   router.health("/healthz", () => true)
+  router.background(
+    () => jobs.when_due(database, state => state.histograms.times(it => it.folds), fold)
+  )
 }
+
+fn fold(edit state: State, edit _tx: Tx, key: SlotKey) { state.fold(key) }
 
 // HOSTS lists the names that the server answers to, and DATA is the folder for its data.
 fn main() {

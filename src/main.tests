@@ -1,7 +1,7 @@
 // These tests run the real server on a simulated network, disk and clock, which starts just after
 // 2027-03-01T09:00:00Z.
 import tasks
-import server/scenarios { Reply, anonymous, power_loss, start }
+import server/scenarios { Reply, anonymous, day, power_loss, start, wait }
 
 with scenarios
 
@@ -136,5 +136,63 @@ test "percentiles are bounded across mismatched edges" {
     expect get("/percentiles?{morning}&server=db&p=50").json_at("percentiles") == "[]"
     bad = each("", "&p=0", "&p=100.1", "&p=99.99999")
     expect refused_field(get("/percentiles?{morning}&server=*{bad}")).starts_with("p")
+  })
+}
+
+fn requests_between(from: Str, to: Str) -> (Int, Int) {
+  reply = get("/histogram?server=*&{between(from, to)}")
+  (reply.int_at("requests.at_least"), reply.int_at("requests.at_most"))
+}
+
+const whole_day = "/histogram?server=*&from=2027-03-01T00:00:00Z&to=2027-03-02T00:00:00Z"
+
+fn post_three_minutes() {
+  _ = post("a", eight, "[10]", "[1,0]")
+  _ = post("a", "2027-03-01T08:59:00Z", "[20]", "[0,2]")
+  _ = post("a", "2027-03-01T09:00:00Z", "[10]", "[4,0]")
+}
+
+test "minutes fold into hours after 2 days, and hours into days after 60" {
+  with_server(() => {
+    post_three_minutes()
+    unfolded = get(whole_day).body
+    wait(2 * day - 5m)
+    expect requests_between("08:00:00", "08:01:00") == (1, 1)
+
+    wait(10m)
+    expect requests_between("08:00:00", "08:01:00") == (0, 3)
+    expect requests_between("08:00:00", "09:01:00") == (7, 7)
+
+    wait(58 * day + 14h + 50m)
+    expect requests_between("08:00:00", "09:00:00") == (3, 3)
+
+    wait(10m)
+    expect requests_between("08:00:00", "09:00:00") == (0, 7)
+    expect get(whole_day).body == unfolded
+  })
+}
+
+test "a late histogram joins the day that has already been folded" {
+  with_server(() => {
+    for minute in ["1969-12-31T00:00:00Z", "1969-12-31T23:59:00Z"] {
+      expect post("a", minute, "[10]", "[1,2]").status() == 201
+      wait(2m)
+    }
+
+    path = "/histogram?server=a&from=1969-12-31T00:00:00Z"
+    expect get("{path}&to=1970-01-01T00:00:00Z").int_at("requests.at_least") == 6
+    expect get("{path}&to=1969-12-31T12:00:00Z").json_at("requests") == `{"at_least":0,"at_most":6}`
+  })
+}
+
+test "whatever fails while minutes are folded, each request is kept once" {
+  with_server(() => {
+    post_three_minutes()
+    unfolded = get(whole_day).body
+    wait(2 * day - 1m)
+    simulate(() => wait(2m))
+    wait(5m)
+    expect get(whole_day).body == unfolded
+    expect requests_between("08:00:00", "08:01:00") == (0, 3)
   })
 }

@@ -10,8 +10,21 @@ pub type SlotKey = (Text, Text, Moment)
 
 fn slot_key(server: Str, slot: Slot) -> SlotKey { (server, slot.grain.name, slot.start) }
 
+fn slot_of(key: SlotKey) -> Slot {
+  Slot { grain: Grain.from_name(key.1) else panic("a key names a grain"), start: key.2 }
+}
+
+pub data HistogramIndexes { folds: store.Due }
+
+pub HistogramIndexes is store.Indexes<SlotKey, Histogram> {
+  fn add_keys(edit self, key: SlotKey, _histogram: Histogram) {
+    @folds.add(slot_of(key).fold()?.due)
+  }
+}
+
 pub type State {
-  pub readonly histograms: store.Table<SlotKey, Histogram, store.OnDisk> = store.Table(),
+  pub readonly histograms: store.Table<SlotKey, Histogram, store.OnDisk, HistogramIndexes> =
+    store.Table(),
 
   // How many requests each server has ever reported.
   pub readonly reported: store.Table<Text, Count> = store.Table(),
@@ -36,6 +49,14 @@ pub State is saved_state.Stored {
 pub fn State.record(edit self, server: Str, minute: Slot, posted: Histogram) {
   @add_histogram(server, minute, posted)
   @reported.put(server, (@reported.get(server) else 0) + posted.total)
+}
+
+// Moves a minute's requests into its hour, or an hour's into its day.
+pub fn State.fold(edit self, key: SlotKey) {
+  fold = slot_of(key).fold() else panic("a day never falls due")
+  folded = @histograms.get(key) else panic("a row that's due is there")
+  @histograms.remove(key)
+  @add_histogram(key.0, fold.into, folded)
 }
 
 // Adds to whatever the server already has for that slot.
