@@ -120,6 +120,68 @@ fn Histogram.add(edit self, bucket: Bucket) {
   @total += bucket.count
 }
 
+pub const max_buckets = 20_000
+
+// A program whose edges keep changing would make a merged histogram grow without end. So past
+// `max_buckets`, its edges are rounded outward until half of that is left. One significant digit
+// always does it, as there are only 9,591 such ranges.
+pub fn Histogram.limit_size(edit self) {
+  claim @total == old @total
+  claim shows_no_more(@buckets, old @buckets)
+  claim if (old @buckets).size <= max_buckets { @buckets == old @buckets }
+
+  if @buckets.size <= max_buckets { return }
+  for digits in reverse 1..4 {
+    invariant @total == old @total and shows_no_more(@buckets, old @buckets)
+
+    self = @widened(digits)
+    if @buckets.size <= max_buckets / 2 { return }
+  }
+}
+
+pub spec fn shows_no_more(wide: [Bucket], narrow: [Bucket]) -> Bool {
+  every limit: Edge {
+    known_within(wide, limit) <= known_within(narrow, limit)
+      and known_over(wide, limit) <= known_over(narrow, limit)
+  }
+}
+
+fn Histogram.widened(self, digits: Int) -> Histogram {
+  claim result.total == @total and shows_no_more(result.buckets, @buckets)
+
+  var wide = Histogram {}
+  for at, bucket in @buckets {
+    invariant wide.total == @buckets[..at].sum(each => each.count)
+    invariant shows_no_more(wide.buckets, @buckets[..at])
+
+    wide.add(Bucket { range: bucket.range.widened(digits), count: bucket.count })
+  }
+
+  wide
+}
+
+fn Range.widened(self, digits: Int) -> Range {
+  claim result.above <= @above and @up_to <= result.up_to
+
+  Range {
+    above: @above - @above.floor_mod(rounding_step(@above, digits)),
+    up_to: if @up_to == no_upper_edge {
+      @up_to
+    } else {
+      @up_to.round_up(rounding_step(@up_to, digits))
+    },
+  }
+}
+
+// Returns the power of ten that leaves this many significant digits.
+fn rounding_step(edge: EdgeOrEnd, digits: Int) -> Int {
+  claim result >= 1
+
+  var step = 1
+  while edge / step >= 10.pow(digits) { step *= 10 }
+  step
+}
+
 // How many requests are known to be within a limit, known to be over it, or in a bucket that
 // straddles it.
 pub data Tally { fast: Count = 0, unsure: Count = 0, slow: Count = 0 }

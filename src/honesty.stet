@@ -58,16 +58,17 @@ pub proof fn posted_histogram_is_true(edges: [Edge], counts: [Count], durations:
   }
 }
 
-// A claim can't call a method that edits.
+// What's done to store, fold or gather a histogram. A claim can't call a method that edits.
 pub fn merged(first: Histogram, second: Histogram) -> Histogram {
   var both = copy first
   both.merge(second)
+  both.limit_size()
   both
 }
 
 pub proof fn merged_histogram_is_true(a: Histogram, b: Histogram, in_a: [Int], in_b: [Int]) {
   require is_true_of(a, in_a), is_true_of(b, in_b)
-  claim is_true_of(merged(a, b), in_a + in_b)
+  claim if merged(a, b) returns both { is_true_of(both, in_a + in_b) }
 }
 
 // The true durations behind a Sample. The borderline ones are split by whether they were in the
