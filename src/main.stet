@@ -14,9 +14,11 @@ import server/saved_state_disk
 import ./posting
 import ./reports
 import ./state { SlotKey, State, database }
+import ./targets
 
 fn add_routes(edit router: http.Router<()>) {
   posting.add_routes(edit router)
+  targets.add_routes(edit router)
 
   // A question about many servers or a long period may read millions of rows.
   router.with(http.Options { slow: :cut }, group => reports.add_routes(edit group))

@@ -196,3 +196,40 @@ test "whatever fails while minutes are folded, each request is kept once" {
     expect requests_between("08:00:00", "08:01:00") == (0, 3)
   })
 }
+
+fn set_target(name: Str, percentile: Str, limit: Str, servers: Str = `["*"]`) -> Reply {
+  body = "\{\"percentile\":{percentile},\"limit_ms\":{limit},\"servers\":{servers}}"
+  anonymous().put("/targets/{name}", body)
+}
+
+test "a target is set, replaced and removed" {
+  with_server(() => {
+    expect set_target("web", "99", "300").status() == 201
+    expect set_target("web", "99.9", "0.5", `["web-*","db"]`).status() == 200
+    power_loss()
+    start([])
+    expect get("/targets").body
+      == `{"targets":[{"name":"web","percentile":99.9,"limit_ms":0.5,"servers":["web-*","db"]}]}`
+
+    expect anonymous().delete("/targets/web").status() == 204
+    expect anonymous().delete("/targets/web").status() == 404
+    expect get("/targets").int_at("targets.size") == 0
+  })
+}
+
+test "a malformed target is refused" {
+  with_server(() => {
+    expect refused_field(set_target("web", "0", "300")) == "percentile"
+    expect refused_field(set_target("web", "99", "-1")) == "limit_ms"
+    expect refused_field(set_target("web", "99", "300", "[]")) == "servers"
+    expect refused_field(set_target("web", "99", "300", `["a*b"]`)) == "servers[0]"
+  })
+}
+
+test "at the quota, a target can be replaced but not added" {
+  with_server(() => {
+    for n in 0..1000 { expect set_target("t{n}", "99", "300").status() == 201 }
+    expect set_target("another", "99", "300").text_at("error") == "too_many_targets"
+    expect set_target("t0", "50", "300").status() == 200
+  })
+}

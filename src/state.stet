@@ -2,8 +2,9 @@
 import server/saved_state { Tx }
 import server/store
 import ./calendar { Grain, Period, Slot }
-import ./histogram { Count, Histogram }
-import ./names { Pattern }
+import ./evidence { Percent }
+import ./histogram { Count, Edge, Histogram }
+import ./names { Group, Pattern }
 
 // A server, the name of a grain, and the start of a slot of that grain.
 pub type SlotKey = (Text, Text, Moment)
@@ -22,12 +23,16 @@ pub HistogramIndexes is store.Indexes<SlotKey, Histogram> {
   }
 }
 
+// At least `percentile` of these servers' requests, taken together, should be within `limit`.
+pub data Target { percentile: Percent, limit: Edge, servers: Group }
+
 pub type State {
   pub readonly histograms: store.Table<SlotKey, Histogram, store.OnDisk, HistogramIndexes> =
     store.Table(),
 
   // How many requests each server has ever reported.
   pub readonly reported: store.Table<Text, Count> = store.Table(),
+  pub targets: store.Table<Text, Target> = store.Table(),  // by name
 }
 
 pub State is store.Tables
@@ -36,7 +41,7 @@ pub const database = saved_state.Database<State>.new()
 
 pub State is saved_state.Stored {
   fn rules(before: State, after: State, edit tx: Tx) {
-    State { histograms, reported } = after
+    State { histograms, reported, targets: _ } = after
 
     adds_up = histograms.total_change(before.histograms, histogram => histogram.total)
       == reported.total_change(before.reported, count => count)
