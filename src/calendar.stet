@@ -40,3 +40,16 @@ pub data Fold { into: Slot, due: Moment }
 pub data Period { from: Moment, to: Moment } where from < to
 
 pub fn Period.covers(self, slot: Slot) -> Bool { @from <= slot.start and slot.end() <= @to }
+
+// Cuts the period wherever a slot of this grain ends, or returns none if there'd be too many parts.
+pub fn Period.split(self, grain: Grain, max_parts: Int) -> List<Period>? {
+  var parts = List<Period>(), from = @from
+  while from < @to {
+    if parts.size >= max_parts { return none }
+    to = min(Slot.containing(grain, from).end(), @to)
+    parts.push(Period { from, to })
+    from = to
+  }
+
+  parts
+}

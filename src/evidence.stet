@@ -8,6 +8,18 @@ const all_percent: Percent = 100
 // The tallies of a Sample's two parts.
 pub data Evidence { inside: Tally = Tally {}, borderline: Tally = Tally {} }
 
+pub type Verdict = met | missed | undecided | no_requests
+
+pub fn Evidence.verdict(self, percent: Percent) -> Verdict {
+  if @inside.total() == 0 {
+    // The period may have had no requests, and then nothing was met or missed.
+    return if @borderline.total() == 0 { :no_requests } else { :undecided }
+  }
+
+  if @is_enough_at_worst(percent) { return :met }
+  if @is_enough_at_best(percent) { :undecided } else { :missed }
+}
+
 // In the worst case, every unsure request was slow, and the period had none of the borderline
 // requests that were fast, but all of the others.
 pub fn Evidence.is_enough_at_worst(self, percent: Percent) -> Bool {

@@ -205,3 +205,9 @@ pub fn Histogram.tally(self, limit: Edge) -> Tally {
 
   tally
 }
+
+pub fn Tally.total(self) -> Count { @fast + @unsure + @slow }
+
+pub fn Tally.plus(self, other: Tally) -> Tally {
+  Tally { fast: @fast + other.fast, unsure: @unsure + other.unsure, slow: @slow + other.slow }
+}

@@ -116,3 +116,27 @@ pub spec fn Truth.fits_at(self, evidence: Evidence, limit: Int) -> Bool {
   is_tally_of(evidence.inside, @inside, limit)
     and is_tally_of(evidence.borderline, @borderline_in + @borderline_out, limit)
 }
+
+// Verdicts add up the tallies of stored histograms, and don't merge the histograms themselves.
+pub proof fn added_tally_is_true(
+  sum: Tally,
+  histogram: Histogram,
+  in_sum: [Int],
+  added: [Int],
+  limit: Edge,
+) {
+  require is_tally_of(sum, in_sum, limit), is_true_of(histogram, added)
+  claim is_tally_of(sum.plus(histogram.tally(limit)), in_sum + added, limit)
+}
+
+pub proof fn verdict_is_true(evidence: Evidence, truth: Truth, percent: Percent, limit: Edge) {
+  require truth.fits_at(evidence, limit)
+  claim match evidence.verdict(percent) {
+    :met => truth.in_period().size > 0 and is_met(truth.in_period(), percent, limit)
+    :missed => not is_met(truth.in_period(), percent, limit)
+    :no_requests => truth.in_period().size == 0
+    :undecided => evidence.inside.unsure > 0 or evidence.borderline.total() > 0
+  }
+
+  extremes_are_extreme(evidence, truth, percent, limit)
+}

@@ -15,13 +15,18 @@ import ./posting
 import ./reports
 import ./state { SlotKey, State, database }
 import ./targets
+import ./verdicts
 
 fn add_routes(edit router: http.Router<()>) {
   posting.add_routes(edit router)
   targets.add_routes(edit router)
 
   // A question about many servers or a long period may read millions of rows.
-  router.with(http.Options { slow: :cut }, group => reports.add_routes(edit group))
+  router.with(http.Options { slow: :cut }, group => {
+    reports.add_routes(edit group)
+    verdicts.add_routes(edit group)
+  })
+
   router.health("/healthz", () => true)
   router.background(
     () => jobs.when_due(database, state => state.histograms.times(it => it.folds), fold)

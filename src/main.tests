@@ -233,3 +233,57 @@ test "at the quota, a target can be replaced but not added" {
     expect set_target("t0", "50", "300").status() == 200
   })
 }
+
+fn verdicts(query: Str) -> Text {
+  reply = get("/verdicts?{query}")
+  List
+    .filled_by(reply.int_at("verdicts.size"), at => reply.text_at("verdicts.{at}.verdict"))
+    .join(" ")
+}
+
+test "a target is met or missed only if the straddling requests can't change that" {
+  with_server(() => {
+    _ = set_target("web", "90", "300", `["web-*"]`)
+    _ = post("db", eight, "[100, 500]", "[0, 0, 1000]")
+    for minute, counts in ["[90,10,0]", "[89,1,10]", "[0,89,11]", "[0,0,0]"] {
+      _ = post("web-1", "2027-03-01T08:0{minute}:00Z", "[100, 500]", counts)
+    }
+
+    expect verdicts("{between("08:00:00", "08:04:00")}&per=minute")
+      == "met undecided missed no_requests"
+    expect get("/verdicts?{morning}").json_at("verdicts.0")
+      == `{"target":"web","from":"2027-03-01T00:00:00.000Z","to":"2027-03-01T12:00:00.000Z",`
+        + `"verdict":"undecided","requests":{"at_least":300,"at_most":300},`
+        + `"within_limit":{"at_least":179,"at_most":279}}`
+  })
+}
+
+test "a folded hour decides nothing about its minutes alone" {
+  with_server(() => {
+    _ = set_target("all", "50", "10")
+    post_three_minutes()
+    query = "{between("08:58:00", "09:00:30")}&per=minute"
+    expect verdicts(query) == "no_requests missed undecided"
+    wait(2 * day + 5m)
+    expect verdicts(query) == "undecided undecided undecided"
+    expect verdicts("{between("08:00:00", "10:00:00")}&per=hour") == "missed met"
+
+    // Even with both of the slow requests from before 09:00, most were fast.
+    expect verdicts(between("08:30:00", "10:00:00")) == "met"
+  })
+}
+
+test "verdicts can be asked for by target, and not without end" {
+  with_server(() => {
+    _ = post("a", eight, "[10, 20]", "[0,1,0]")
+    _ = set_target("loose", "100", "20")
+    _ = set_target("tight", "100", "10")
+    expect verdicts(morning) == "met missed"
+    expect verdicts("{morning}&target=tight&target=tight") == "missed"
+    expect get("/verdicts?{morning}&target=gone").status() == 404
+    ages = "from=0000-01-01T00:00:00Z&to=9999-12-31T23:59:59Z"
+    expect verdicts(ages) == "met missed"
+    expect refused_field(get("/verdicts?{ages}&per=day")) == "per"
+    expect refused_field(get("/verdicts?{morning}&per=week")) == "per"
+  })
+}

@@ -46,7 +46,7 @@ fn gather(state: State, group: [Pattern], period: Period) -> Findings {
   found
 }
 
-data RequestCount { at_least: Count, at_most: Count }
+pub data RequestCount { at_least: Count, at_most: Count }
 
 fn request_count(sample: Sample) -> RequestCount {
   RequestCount { at_least: sample.fewest_requests(), at_most: sample.most_requests() }

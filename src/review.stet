@@ -1,0 +1,39 @@
+// Gathers the evidence on a target, for each of a run of windows of time.
+import ./calendar { Period }
+import ./evidence { Evidence }
+import ./state { State, Target }
+
+// Each window starts where the last one ends.
+pub type Windows = List<Period> where it.size > 0
+
+pub fn evidence_by_window(state: State, target: Target, windows: Windows) -> List<Evidence> {
+  var found = List.filled(windows.size, Evidence {})
+  scan(state, target, windows, (_, at, piece) => {
+    edit sum = found[at]
+    sum.inside = sum.inside.plus(piece.inside)
+    sum.borderline = sum.borderline.plus(piece.borderline)
+  })
+
+  found
+}
+
+// Visits what each stored histogram says of each window that it overlaps, along with its server and
+// the window's index.
+fn scan(state: State, target: Target, windows: Windows, visit: fn(Str, Int, Evidence)) {
+  period = Period { from: windows[0].from, to: windows[windows.size - 1].to }
+  for server in state.servers_in(target.servers) {
+    state.scan(server, period, (slot, histogram) => {
+      tally = histogram.tally(target.limit)
+      first = windows.partition_point(window => window.to <= slot.start)
+      end = windows.partition_point(window => window.from < slot.end())
+      for at in first..end {
+        is_inside = windows[at].covers(slot)
+        visit(
+          server,
+          at,
+          if is_inside { Evidence { inside: tally } } else { Evidence { borderline: tally } },
+        )
+      }
+    })
+  }
+}

@@ -1,0 +1,66 @@
+// The routes that judge the targets.
+import error
+import json { Json }
+import server/http { Anyone, Request }
+import server/verbs { Verbs }
+import ./calendar { Grain }
+import ./evidence { Evidence, Verdict }
+import ./inputs { invalid }
+import ./reports { RequestCount }
+import ./review { Windows }
+import ./state { State, Target, database }
+
+pub fn add_routes(edit router: http.Router<()>) { router.read("GET /verdicts", show_verdicts) }
+
+const max_verdicts = 100_000
+
+// With no `target`, it's about all of them. With no `per`, the whole period is one window.
+data Question is http.Query { from: Moment, to: Moment, per: Grain?, target: List<Text> = [] }
+
+data Scope { targets: List<(Text, Target)>, windows: Windows }
+
+fn Question.scope(self, state: State) -> Scope {
+  period = inputs.period(@from, @to)
+  if not @target.all(name => state.targets.has(name)) { fail error.not_found("no such target") }
+  targets =
+    state.targets.all().to_list().filter(((name, _)) => @target.is_empty() or @target.has(name))
+  grain = @per else return Scope { targets, windows: [period] }
+  windows = period.split(grain, max_verdicts / max(targets.size, 1))
+    else fail invalid("per", "would make more than 100000 verdicts")
+
+  Scope { targets, windows }
+}
+
+data VerdictView {
+  target: Text,
+  from: Moment,
+  to: Moment,
+  verdict: Verdict,
+  requests: RequestCount,
+  within_limit: RequestCount,
+}
+
+data Verdicts is Json { verdicts: List<VerdictView> }
+
+fn show_verdicts(_: Anyone, request: Request, question: Question) -> Verdicts {
+  database.read(request, state => {
+    Scope { targets, windows } = question.scope(state)
+    var verdicts = List<VerdictView>()
+    for (name, target) in targets {
+      for at, evidence in review.evidence_by_window(state, target, windows) {
+        Evidence { inside, borderline } = evidence
+        both = inside.plus(borderline)
+        verdicts.push(VerdictView {
+          target: name,
+          from: windows[at].from,
+          to: windows[at].to,
+          verdict: evidence.verdict(target.percentile),
+          requests: RequestCount { at_least: inside.total(), at_most: both.total() },
+          within_limit: RequestCount { at_least: inside.fast, at_most: both.fast + both.unsure },
+        })
+      }
+    }
+
+    Verdicts { verdicts }
+  })
+}
