@@ -20,6 +20,28 @@ pub fn Evidence.verdict(self, percent: Percent) -> Verdict {
   if @is_enough_at_best(percent) { :undecided } else { :missed }
 }
 
+// What would have become of an undecided verdict if every histogram had had an edge at the limit.
+// No other edge is sure to help, since the straddling requests could all be on the limit's side of
+// it.
+pub type EdgeEffect = settles | may_settle | no_help
+
+pub fn Evidence.edge_effect(self, percent: Percent) -> EdgeEffect {
+  if @verdict(percent) != :undecided { return :no_help }
+  if @borderline.total() == 0 { return :settles }
+
+  // An edge can't tell which borderline requests were in the period.
+  if_fast = Evidence { inside: all_fast(@inside), borderline: all_fast(@borderline) }
+  if_slow = Evidence { inside: all_slow(@inside), borderline: all_slow(@borderline) }
+  if if_fast.verdict(percent) == :met or if_slow.verdict(percent) == :missed {
+    :may_settle
+  } else {
+    :no_help
+  }
+}
+
+fn all_fast(tally: Tally) -> Tally { Tally { fast: tally.fast + tally.unsure, slow: tally.slow } }
+fn all_slow(tally: Tally) -> Tally { Tally { fast: tally.fast, slow: tally.slow + tally.unsure } }
+
 // In the worst case, every unsure request was slow, and the period had none of the borderline
 // requests that were fast, but all of the others.
 pub fn Evidence.is_enough_at_worst(self, percent: Percent) -> Bool {

@@ -140,3 +140,22 @@ pub proof fn verdict_is_true(evidence: Evidence, truth: Truth, percent: Percent,
 
   extremes_are_extreme(evidence, truth, percent, limit)
 }
+
+// Whether `after` counts the same requests as `before`, with none of them left unsure.
+pub spec fn resolves(after: Tally, before: Tally) -> Bool {
+  after.unsure == 0 and after.fast + after.slow == before.fast + before.unsure + before.slow
+}
+
+pub proof fn edge_leaves_none_unsure(edges: [Edge], counts: [Count], at: Int) {
+  require counts.size == edges.size + 1, are_rising(edges), 0 <= at < edges.size
+  claim Histogram.from_edges(edges, counts).tally(edges[at]).unsure == 0
+
+  first_counts_are_sure(edges, counts, counts.size, at)
+}
+
+pub proof fn advice_is_true(before: Evidence, after: Evidence, percent: Percent) {
+  require resolves(after.inside, before.inside), resolves(after.borderline, before.borderline)
+  claim if before.edge_effect(percent) == :settles {
+    before.verdict(percent) == :undecided and after.verdict(percent) is :met | :missed
+  }
+}

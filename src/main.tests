@@ -287,3 +287,29 @@ test "verdicts can be asked for by target, and not without end" {
     expect refused_field(get("/verdicts?{morning}&per=week")) == "per"
   })
 }
+
+test "advice ranks the edges, and names the servers that lack them" {
+  with_server(() => {
+    _ = set_target("median", "50", "200")
+    _ = set_target("p90", "90", "300")
+    _ = set_target("p99", "99", "300")
+    _ = post("coarse", eight, "[100, 500]", "[0,100,0]")
+    _ = post("fine", eight, "[200, 300]", "[1,1,0]")
+    _ = post("harmless", "2027-03-01T07:00:00Z", "[100, 500]", "[1000,1,0]")
+    expect get("/advice?{morning}&per=hour").body
+      == `{"undecided":3,"edges":[`
+        + `{"edge_ms":300,"settles":2,"may_settle":0,"targets":["p90","p99"],"servers":["coarse"]},`
+        + `{"edge_ms":200,"settles":1,"may_settle":0,"targets":["median"],"servers":["coarse"]}]}`
+  })
+}
+
+test "advice promises nothing for a window that cuts a slot" {
+  with_server(() => {
+    _ = set_target("median", "50", "200")
+    _ = post("a", eight, "[100, 500]", "[0,10,0]")
+    _ = post("b", "2027-03-01T08:01:00Z", "[200]", "[1,1]")
+    expect get("/advice?{between("08:00:00", "08:01:30")}").json_at("edges")
+      == `[{"edge_ms":200,"settles":0,"may_settle":1,"targets":["median"],"servers":["a"]}]`
+    expect get("/advice?{between("08:00:00", "08:00:30")}").body == `{"undecided":1,"edges":[]}`
+  })
+}

@@ -17,6 +17,21 @@ pub fn evidence_by_window(state: State, target: Target, windows: Windows) -> Lis
   found
 }
 
+// Returns the servers that have requests straddling the limit in any of the chosen windows.
+pub fn straddling_servers(
+  state: State,
+  target: Target,
+  windows: Windows,
+  is_chosen: fn(Int) -> Bool,
+) -> Set<Text> {
+  var servers = Set<Text>()
+  scan(state, target, windows, (server, at, piece) => {
+    if is_chosen(at) and piece.inside.unsure + piece.borderline.unsure > 0 { servers.add(server) }
+  })
+
+  servers
+}
+
 // Visits what each stored histogram says of each window that it overlaps, along with its server and
 // the window's index.
 fn scan(state: State, target: Target, windows: Windows, visit: fn(Str, Int, Evidence)) {

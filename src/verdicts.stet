@@ -1,16 +1,21 @@
-// The routes that judge the targets.
+// The routes that judge the targets, and advise on those that can't be judged.
 import error
-import json { Json }
+import json { Json, RawJson }
 import server/http { Anyone, Request }
 import server/verbs { Verbs }
+import ./advice
 import ./calendar { Grain }
 import ./evidence { Evidence, Verdict }
 import ./inputs { invalid }
+import ./numbers
 import ./reports { RequestCount }
 import ./review { Windows }
 import ./state { State, Target, database }
 
-pub fn add_routes(edit router: http.Router<()>) { router.read("GET /verdicts", show_verdicts) }
+pub fn add_routes(edit router: http.Router<()>) {
+  router.read("GET /verdicts", show_verdicts)
+  router.read("GET /advice", show_advice)
+}
 
 const max_verdicts = 100_000
 
@@ -62,5 +67,31 @@ fn show_verdicts(_: Anyone, request: Request, question: Question) -> Verdicts {
     }
 
     Verdicts { verdicts }
+  })
+}
+
+data EdgeView {
+  edge_ms: RawJson?,
+  settles: Int,
+  may_settle: Int,
+  targets: List<Text>,
+  servers: List<Text>,
+}
+
+data AdviceView is Json { undecided: Int, edges: List<EdgeView> }
+
+fn show_advice(_: Anyone, request: Request, question: Question) -> AdviceView {
+  database.read(request, state => {
+    Scope { targets, windows } = question.scope(state)
+    advised = advice.advise(state, targets, windows)
+    edges = advised.suggestions.map(suggestion => EdgeView {
+      edge_ms: numbers.edge_json(suggestion.edge),
+      settles: suggestion.settles,
+      may_settle: suggestion.may_settle,
+      targets: suggestion.targets,
+      servers: suggestion.servers.keys().sorted(),
+    })
+
+    AdviceView { undecided: advised.undecided, edges }
   })
 }

@@ -46,6 +46,17 @@ proof fn first_counts_are_true(
   if n > 1 { count_rises(durations, limit, edges[n - 2]) }
 }
 
+proof fn first_counts_are_sure(edges: [Edge], counts: [Count], n: Int, at: Int) {
+  require counts.size == edges.size + 1,
+    are_rising(edges),
+    0 <= at < edges.size,
+    0 <= n <= counts.size
+  claim posted_within(edges, counts[..n], edges[at]) + posted_over(edges, counts[..n], edges[at])
+    == counts[..n].sum()
+
+  if n > 0 { first_counts_are_sure(edges, counts, n - 1, at) }
+}
+
 proof fn count_rises(durations: [Int], low: Int, high: Int) {
   claim if low <= high {
     count_within(durations, low) <= count_within(durations, high)
