@@ -1,3 +1,4 @@
+import ./evidence { Verdict }
 import ./histogram { highest_edge }
 
 fn whole(edges: [Edge], counts: [Count]) -> Sample {
@@ -33,4 +34,105 @@ test "borderline requests widen the bounds only if there are enough of them to m
 
 test "the largest counts don't overflow" {
   expect whole([10], [1 << 61, 1 << 61]).bounds(50.0001) == range(10, no_upper_edge)
+}
+
+// The rest checks the answers against every way that a few requests could have fallen. That shows
+// what isn't proved: that no closer bound, and no firmer verdict, would have been true.
+
+// A request that took from `above + 1` to `above + width` ns.
+data Counted { above: Few, width: Width, is_borderline: Bool }
+type Few = Int where 0 <= it <= 3
+type Width = Int where 1 <= it <= 3
+type FewCounted = List<Counted> where 1 <= it.size <= 4
+
+fn sample_of(requests: [Counted]) -> Sample {
+  var sample = Sample {}
+  for request in requests {
+    edit part = if request.is_borderline { sample.borderline } else { sample.inside }
+    part.merge(Histogram.from_edges([request.above, request.above + request.width], [0, 1, 0]))
+  }
+
+  sample
+}
+
+// Returns each list of durations that the period could have had.
+fn placements(requests: [Counted]) -> List<List<Int>> {
+  var lists: List<List<Int>> = [[]]
+  for request in requests {
+    var longer = if request.is_borderline { copy lists } else { List<List<Int>>() }
+    for list in lists {
+      for extra in 1..=request.width { longer.push(list + [request.above + extra]) }
+    }
+
+    lists = longer
+  }
+
+  lists
+}
+
+type WholePercent = Int where 1 <= it <= 100
+
+fn nearest_rank(durations: [Int], percent: WholePercent) -> Int? {
+  durations.sorted().get((durations.size * percent).ceil_div(100) - 1)
+}
+
+fn plain_verdict(requests: [Counted], percent: WholePercent, limit: Int) -> Verdict {
+  values = placements(requests).map(durations => nearest_rank(durations, percent))
+  if values.all(value => value is some(took) and took <= limit) { return :met }
+  if values.all(value => value is some(took) and took > limit) { :missed } else { :undecided }
+}
+
+test "both bounds can be reached" (requests: FewCounted, percent: WholePercent) {
+  values = placements(requests).filter_map(durations => nearest_rank(durations, percent))
+  bounds = sample_of(requests).bounds(Percent(percent)) else panic("there are requests")
+  expect values.min() == bounds.above + 1 and values.max() == bounds.up_to
+}
+
+test "a verdict is undecided only if it could go either way" (
+  requests: FewCounted,
+  percent: WholePercent,
+  limit: Width,
+) {
+  expect sample_of(requests).evidence(limit).verdict(Percent(percent))
+    == plain_verdict(requests, percent, limit)
+}
+
+// Returns each way that the requests could have been counted, had there been an edge here.
+fn recounts(requests: [Counted], edge: Width) -> List<List<Counted>> {
+  var lists: List<List<Counted>> = [[]]
+  for request in requests {
+    up_to = request.above + request.width
+    var sides: List<Counted> = [request]
+    if request.above < edge < up_to {
+      sides = [
+        Counted { ..request, width: edge - request.above },
+        Counted { ..request, above: edge, width: up_to - edge },
+      ]
+    }
+
+    lists = lists.flat_map(list => sides.map(side => list + [side]))
+  }
+
+  lists
+}
+
+test "an edge does what the advice says" (
+  requests: FewCounted,
+  percent: WholePercent,
+  limit: Width,
+  edge: Width,
+) {
+  if plain_verdict(requests, percent, limit) != :undecided { return }
+  is_decided =
+    recounts(requests, edge).map(recount => plain_verdict(recount, percent, limit) != :undecided)
+  if edge != limit {
+    expect is_decided.has(false)
+    return
+  }
+
+  match sample_of(requests).evidence(limit).edge_effect(Percent(percent)) {
+    :settles => expect not is_decided.has(false)
+    :may_settle => expect is_decided.has(true) and requests.any(request => request.is_borderline)
+    :no_help => expect not is_decided.has(true)
+  }
 }
