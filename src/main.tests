@@ -1,5 +1,6 @@
 // These tests run the real server on a simulated network, disk and clock, which starts just after
 // 2027-03-01T09:00:00Z.
+import json
 import tasks
 import server/scenarios { Reply, anonymous, day, power_loss, start, wait }
 
@@ -223,6 +224,8 @@ test "a malformed target is refused" {
     expect refused_field(set_target("web", "99", "-1")) == "limit_ms"
     expect refused_field(set_target("web", "99", "300", "[]")) == "servers"
     expect refused_field(set_target("web", "99", "300", `["a*b"]`)) == "servers[0]"
+    long_names = json.encode(List.filled(101, "a".repeat(200)))
+    expect refused_field(set_target("web", "99", "300", long_names)) == "servers"
   })
 }
 

@@ -7,7 +7,10 @@ pub type Pattern = Text
   where it == "*" or is_name(it.trim_suffix("*")),
     "must be a server's name, or the start of one followed by *"
 
-pub type Group = List<Pattern> where 1 <= it.size <= 1000, "must have 1 to 1000 names or patterns"
+// The limit on bytes lets one request read all of the targets' groups.
+pub type Group = List<Pattern>
+  where 1 <= it.size <= 1000 and it.sum(pattern => pattern.size) <= 20_000,
+    "must have 1 to 1000 names or patterns, of up to 20000 bytes in all"
 
 fn is_name(text: Str) -> Bool {
   1 <= text.size <= 200 and text.bytes.all(c => c.is_letter() or c.is_digit() or "-_.:".has(c))
