@@ -35,6 +35,9 @@ fn add_routes(edit router: http.Router<()>) {
 
 fn fold(edit state: State, edit _tx: Tx, key: SlotKey) { state.fold(key) }
 
+// One collector or proxy may post for thousands of servers, with a new key for each minute of each.
+const store_options = saved_state.Options { max_idempotency_keys_per_caller: 20_000_000 }
+
 // HOSTS lists the names that the server answers to, and DATA is the folder for its data.
 fn main() {
   system.private_file_modes()  // so that this machine's other users can't read what it saves
@@ -44,7 +47,7 @@ fn main() {
 
   // Check the settings first, since opening the data may upgrade it, and that can't be undone.
   http_config.validate(host)
-  with saved_state.Store = saved_state_disk.open(database) {
+  with saved_state.Store = saved_state_disk.open(database, store_options) {
     // Up to four cores serve requests. They share what's provided above, and each has its own
     // copy of anything that's created inside this call.
     cores.each(config.core_count(port), _ => {
