@@ -16,3 +16,17 @@ SPEC.md is silent on these, so each has the answer that the program gives today.
 3. A target is called met or missed only if that's so wherever the requests fell inside their buckets.
 4. If I'm told that an edge settles a verdict, then with that edge it wouldn't have been undecided.
 5. A histogram that was accepted outlasts a crash, and a retry under the same key isn't counted again.
+
+## Other rules
+- A name has 1 to 200 ASCII letters, digits or `- _ . :`, and its case matters. A target's name that doesn't fit gets 404.
+- Edges and limits are from 0 to 1,000,000,000 ms with up to 6 decimal places, and a percentile is over 0 and up to 100 with up to 4. A finer number is refused, and never rounded.
+- A posted histogram has up to 1,000 rising edges, and up to 1,000,000,000 requests in each bucket. Its `minute` is the start of one, and may be any time, past or future.
+- A histogram can't be corrected or removed once it's posted.
+- Times are read to the microsecond, and finer digits are dropped.
+- A group has up to 1,000 names or patterns, of 20,000 bytes in all. One that matches no server adds nothing, and a server that's matched twice counts once.
+- An answer is about the requests that were posted. A server that posted nothing for a minute is taken to have had none.
+- There may be 1,000 targets. A question may have 100 percentiles, or make 100,000 verdicts.
+- A verdict uses the target as it is now, even for a period before it was set. Asking for a target that doesn't exist gets 404.
+- A window that has only borderline requests is undecided, since it may have had none. Its percentile's bounds hold if it had any.
+- Advice only suggests targets' limits, as no other edge is sure to help. A window with borderline requests counts at most as `may_settle`. Ties go to the higher `may_settle`, and then the lower edge.
+- Advice supposes that the new edge is kept. Widening may round it away, unless it has just one significant digit.
