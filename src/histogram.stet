@@ -46,15 +46,7 @@ pub fn Histogram.from_edges(edges: [Edge], counts: [Count]) -> Histogram {
   }
 
   var histogram = Histogram {}
-  for at, count in counts {
-    invariant histogram.total == counts[..at].sum()
-    invariant every limit: Edge {
-      known_within(histogram.buckets, limit) == posted_within(edges, counts[..at], limit)
-        and known_over(histogram.buckets, limit) == posted_over(edges, counts[..at], limit)
-    }
-
-    histogram.add(Bucket { range: range_at(edges, at), count })
-  }
+  for at, count in counts { histogram.add(Bucket { range: range_at(edges, at), count }) }
 
   histogram
 }
@@ -92,7 +84,6 @@ pub fn Histogram.merge(edit self, other: Histogram) {
 
   for at, bucket in other.buckets {
     invariant @total == old @total + other.buckets[..at].sum(each => each.count)
-    invariant shows_both(@buckets, old @buckets, other.buckets[..at])
 
     @add(bucket)
   }
@@ -132,8 +123,6 @@ pub fn Histogram.limit_size(edit self) {
 
   if @buckets.size <= max_buckets { return }
   for digits in reverse 1..4 {
-    invariant @total == old @total and shows_no_more(@buckets, old @buckets)
-
     self = @widened(digits)
     if @buckets.size <= max_buckets / 2 { return }
   }

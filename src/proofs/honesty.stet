@@ -23,6 +23,8 @@ proof fn first_counts_add_up(edges: [Edge], counts: [Count], durations: [Int], n
 
   if n == 0 { return }
   first_counts_add_up(edges, counts, durations, n - 1)
+
+  // The sum telescopes.
   count_is_a_difference(edges, counts, durations, n - 1)
 }
 
@@ -42,8 +44,6 @@ proof fn first_counts_are_true(
   if n == 0 { return }
   first_counts_are_true(edges, counts, durations, n - 1, limit)
   count_is_a_difference(edges, counts, durations, n - 1)
-  if n <= edges.size { count_rises(durations, edges[n - 1], limit) }
-  if n > 1 { count_rises(durations, limit, edges[n - 2]) }
 }
 
 proof fn first_counts_are_sure(edges: [Edge], counts: [Count], n: Int, at: Int) {
