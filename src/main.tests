@@ -1,28 +1,19 @@
-// These tests run the real server on a simulated network, disk and clock, which starts just after
-// 2027-03-01T09:00:00Z.
+// Examples of each route, on the real server.
 import json
 import tasks
 import server/scenarios { Reply, anonymous, day, power_loss, start, wait }
+import ./scenes {
+  between, count_of, eight, get, histogram_json, morning, post, requests_between, set_target,
+  verdicts, with_server,
+}
 
 with scenarios
-
-fn with_server(scenario: fn()) { scenarios.run(main, scenario) }
-
-fn histogram_json(server: Str, minute: Str, edges: Str, counts: Str) -> Text {
-  "\{\"server\":\"{server}\",\"minute\":\"{minute}\",\"edges_ms\":{edges},\"counts\":{counts}}"
-}
-
-fn post(server: Str, minute: Str, edges: Str, counts: Str) -> Reply {
-  anonymous().post("/histograms", histogram_json(server, minute, edges, counts))
-}
 
 // Returns the field that a 400 blames.
 fn refused_field(reply: Reply) -> Text {
   expect reply.status() == 400
   reply.text_at("field")
 }
-
-const eight = "2027-03-01T08:00:00Z"
 
 test "a histogram is accepted" {
   with_server(() => {
@@ -44,17 +35,6 @@ test "a malformed histogram is refused" {
     expect refused_field(post("a", eight, "[1]", "[1,-1]")) == "counts[1]"
     expect refused_field(post("a", eight, "[1]", "[1,1000000001]")) == "counts[1]"
   })
-}
-
-fn get(path: Str) -> Reply { anonymous().get(path) }
-
-// Returns the query for a period of 2027-03-01.
-fn between(from: Str, to: Str) -> Text { "from=2027-03-01T{from}Z&to=2027-03-01T{to}Z" }
-
-const morning = between("00:00:00", "12:00:00")
-
-fn count_of(group: Str) -> Int {
-  get("/histogram?{morning}&{group}").int_at("requests.at_least")
 }
 
 test "histograms with different edges are merged" {
@@ -140,11 +120,6 @@ test "percentiles are bounded across mismatched edges" {
   })
 }
 
-fn requests_between(from: Str, to: Str) -> (Int, Int) {
-  reply = get("/histogram?server=*&{between(from, to)}")
-  (reply.int_at("requests.at_least"), reply.int_at("requests.at_most"))
-}
-
 const whole_day = "/histogram?server=*&from=2027-03-01T00:00:00Z&to=2027-03-02T00:00:00Z"
 
 fn post_three_minutes() {
@@ -198,11 +173,6 @@ test "whatever fails while minutes are folded, each request is kept once" {
   })
 }
 
-fn set_target(name: Str, percentile: Str, limit: Str, servers: Str = `["*"]`) -> Reply {
-  body = "\{\"percentile\":{percentile},\"limit_ms\":{limit},\"servers\":{servers}}"
-  anonymous().put("/targets/{name}", body)
-}
-
 test "a target is set, replaced and removed" {
   with_server(() => {
     expect set_target("web", "99", "300").status() == 201
@@ -235,13 +205,6 @@ test "at the quota, a target can be replaced but not added" {
     expect set_target("another", "99", "300").text_at("error") == "too_many_targets"
     expect set_target("t0", "50", "300").status() == 200
   })
-}
-
-fn verdicts(query: Str) -> Text {
-  reply = get("/verdicts?{query}")
-  List
-    .filled_by(reply.int_at("verdicts.size"), at => reply.text_at("verdicts.{at}.verdict"))
-    .join(" ")
 }
 
 test "a target is met or missed only if the straddling requests can't change that" {
@@ -314,106 +277,5 @@ test "advice promises nothing for a window that cuts a slot" {
     expect get("/advice?{between("08:00:00", "08:01:30")}").json_at("edges")
       == `[{"edge_ms":200,"settles":0,"may_settle":1,"targets":["median"],"servers":["a"]}]`
     expect get("/advice?{between("08:00:00", "08:00:30")}").body == `{"undecided":1,"edges":[]}`
-  })
-}
-
-// The rest compares the server with a plain list of the requests' true times and durations.
-
-table Host | layout: Str | edges: [Int] {
-  web1     | "[2,4]"     | [2, 4]
-  web2     | "[0,3,4]"   | [0, 3, 4]
-  db       | "[1,5]"     | [1, 5]
-}
-
-// Seconds from 2027-03-01T00:00:00Z, on both sides of where minutes, hours and days end.
-const instants = [-3601, -1, 0, 30, 60, 119, 3599, 3600, 3660, 86_399, 86_400, 86_430]
-const midnight = 1_803_859_200
-
-type Instant = Int where 0 <= it < instants.size
-type Took = Int where 0 <= it <= 6
-type Action = serve(Host, Instant, Took, Took) | wait_days | wait_months | crash
-type Actions = List<Action> where it.size <= 12
-
-data Served { second: Int, took: Int }
-
-fn time_of(second: Int) -> Moment { Moment.from_seconds(midnight + second) }
-
-fn post_served(host: Host, second: Int, durations: [Int]) {
-  var counts = List.filled(host.edges.size + 1, 0)
-  for took in durations { counts[host.edges.count(edge => edge < took)] += 1 }
-  minute = time_of(second - second.floor_mod(60))
-  expect post(host.name, "{minute}", host.layout, "{counts}").status() == 201
-}
-
-// Returns the first second and the length of the slot that holds a request, this many days on.
-fn stored_slot(second: Int, days_on: Int) -> (Int, Int) {
-  now = days_on * 86_400 + 9 * 3600
-  hour_start = second - second.floor_mod(3600)
-  day_start = second - second.floor_mod(86_400)
-  if now >= day_start + 61 * 86_400 { return (day_start, 86_400) }
-  if now >= hour_start + 3600 + 2 * 86_400 { return (hour_start, 3600) }
-  (second - second.floor_mod(60), 60)
-}
-
-fn check_period(served: [Served], from: Int, to: Int, days_on: Int) {
-  period = "from={time_of(from)}&to={time_of(to)}"
-  reply = get("/percentiles?{period}&server=web*&p=75")
-  slots = served.map(request => stored_slot(request.second, days_on))
-  expect reply.int_at("requests.at_least")
-    == slots.count(((start, length)) => from <= start and start + length <= to)
-  expect reply.int_at("requests.at_most")
-    == slots.count(((start, length)) => start < to and from < start + length)
-
-  judged = get("/verdicts?{period}")
-  expect judged.json_at("verdicts.0.requests") == reply.json_at("requests")
-  verdict = judged.text_at("verdicts.0.verdict")
-  durations =
-    served.filter(request => from <= request.second < to).map(request => request.took).sorted()
-  truth = durations.get((durations.size * 3).ceil_div(4) - 1) else {
-    expect verdict == "undecided" or verdict == "no_requests"
-    return
-  }
-
-  above = reply.json_at("percentiles.0.above_ms")
-  up_to = reply.json_at("percentiles.0.up_to_ms")
-  expect above == "null" or (above.to_int() is some(edge) and edge < truth)
-  expect up_to == "null" or (up_to.to_int() is some(edge) and truth <= edge)
-  expect verdict == "undecided" or verdict == if truth <= 3 { "met" } else { "missed" }
-}
-
-test "the answers fit the true requests, through folds and crashes" (
-  actions: Actions,
-  a: Instant,
-  b: Instant,
-) {
-  with_server(() => {
-    _ = set_target("web", "75", "3", `["web*"]`)
-    var served = List<Served>(), days_on = 0
-    for action in actions {
-      match action {
-        :serve(host, instant, first, second) => {
-          post_served(host, instants[instant], [first, second])
-          if host != :db {
-            for took in [first, second] { served.push(Served { second: instants[instant], took }) }
-          }
-        }
-        :wait_days | :wait_months => {
-          days = if action == :wait_days { 2 } else { 60 }
-          wait(days * day)
-          days_on += days
-        }
-        :crash => {
-          power_loss()
-          start([])
-        }
-      }
-
-      wait(2m)  // for the folds that are due
-      if a != b {
-        check_period(served, instants[min(a, b)], instants[max(a, b)], days_on)
-      }
-
-      check_period(served, -86_400, 2 * 86_400, days_on)
-    }
   })
 }

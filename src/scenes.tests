@@ -1,0 +1,44 @@
+// Helpers for the tests that run the real server on a simulated network, disk and clock, which
+// starts just after 2027-03-01T09:00:00Z.
+import server/scenarios { Reply, anonymous }
+import ./main
+
+pub fn with_server(scenario: fn()) { scenarios.run(main.main, scenario) }
+
+pub fn histogram_json(server: Str, minute: Str, edges: Str, counts: Str) -> Text {
+  "\{\"server\":\"{server}\",\"minute\":\"{minute}\",\"edges_ms\":{edges},\"counts\":{counts}}"
+}
+
+pub fn post(server: Str, minute: Str, edges: Str, counts: Str) -> Reply {
+  anonymous().post("/histograms", histogram_json(server, minute, edges, counts))
+}
+
+pub const eight = "2027-03-01T08:00:00Z"
+
+pub fn get(path: Str) -> Reply { anonymous().get(path) }
+
+// Returns the query for a period of 2027-03-01.
+pub fn between(from: Str, to: Str) -> Text { "from=2027-03-01T{from}Z&to=2027-03-01T{to}Z" }
+
+pub const morning = between("00:00:00", "12:00:00")
+
+pub fn count_of(group: Str) -> Int {
+  get("/histogram?{morning}&{group}").int_at("requests.at_least")
+}
+
+pub fn requests_between(from: Str, to: Str) -> (Int, Int) {
+  reply = get("/histogram?server=*&{between(from, to)}")
+  (reply.int_at("requests.at_least"), reply.int_at("requests.at_most"))
+}
+
+pub fn set_target(name: Str, percentile: Str, limit: Str, servers: Str = `["*"]`) -> Reply {
+  body = "\{\"percentile\":{percentile},\"limit_ms\":{limit},\"servers\":{servers}}"
+  anonymous().put("/targets/{name}", body)
+}
+
+pub fn verdicts(query: Str) -> Text {
+  reply = get("/verdicts?{query}")
+  List
+    .filled_by(reply.int_at("verdicts.size"), at => reply.text_at("verdicts.{at}.verdict"))
+    .join(" ")
+}
