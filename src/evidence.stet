@@ -6,7 +6,13 @@ pub type Percent = Decimal(4) where 0 < it <= 100
 const all_percent: Percent = 100
 
 // The tallies of a Sample's two parts.
-pub data Evidence { inside: Tally = Tally {}, borderline: Tally = Tally {} }
+pub data Evidence {
+  inside: Tally = Tally {},
+  borderline: Tally = Tally {},
+
+  // Whether widening might have rounded away an edge at the limit, in any of their histograms.
+  may_lose_edge: Bool = false,
+}
 
 pub type Verdict = met | missed | undecided | no_requests
 
@@ -27,7 +33,7 @@ pub type EdgeEffect = settles | may_settle | no_help
 
 pub fn Evidence.edge_effect(self, percent: Percent) -> EdgeEffect {
   if @verdict(percent) != :undecided { return :no_help }
-  if @borderline.total() == 0 { return :settles }
+  if @borderline.total() == 0 and not @may_lose_edge { return :settles }
 
   // An edge can't tell which borderline requests were in the period.
   if_fast = Evidence { inside: all_fast(@inside), borderline: all_fast(@borderline) }

@@ -20,10 +20,28 @@ pub Range is Ordered
 pub data Bucket { range: Range, count: Count }
 
 // The buckets are in the order of their ranges. None is empty, and no two have the same range.
-pub type Histogram { pub readonly buckets: List<Bucket> = [], pub readonly total: Count = 0 }
+pub type Histogram {
+  pub readonly buckets: List<Bucket> = [],
+  pub readonly total: Count = 0,
+
+  // If this is false, each request is in the bucket that it was posted in.
+  pub readonly may_be_widened: Bool = false,
+}
   claim @total == @buckets.sum(bucket => bucket.count)
 
-pub Histogram is store.Row
+pub Histogram is store.Row {
+  version = 2
+
+  // The first version didn't record widening, which takes more than `max_buckets` requests.
+  fn upgrade(take old: HistogramV1) -> Histogram {
+    Histogram { buckets: old.buckets, total: old.total, may_be_widened: old.total > max_buckets }
+  }
+}
+
+type HistogramV1 { buckets: List<Bucket> = [], total: Count = 0 }
+  claim @total == @buckets.sum(bucket => bucket.count)
+
+pub HistogramV1 is store.Row
 
 // How many requests the buckets show to be within the limit, and to be over it.
 pub spec fn known_within(buckets: [Bucket], limit: Int) -> Int {
@@ -87,6 +105,8 @@ pub fn Histogram.merge(edit self, other: Histogram) {
 
     @add(bucket)
   }
+
+  if other.may_be_widened { @may_be_widened = true }
 }
 
 pub spec fn shows_both(merged: [Bucket], first: [Bucket], second: [Bucket]) -> Bool {
@@ -138,7 +158,7 @@ pub spec fn shows_no_more(wide: [Bucket], narrow: [Bucket]) -> Bool {
 fn Histogram.widened(self, digits: Int) -> Histogram {
   claim result.total == @total and shows_no_more(result.buckets, @buckets)
 
-  var wide = Histogram {}
+  var wide = Histogram { may_be_widened: true }
   for at, bucket in @buckets {
     invariant wide.total == @buckets[..at].sum(each => each.count)
     invariant shows_no_more(wide.buckets, @buckets[..at])
@@ -170,6 +190,17 @@ fn rounding_step(edge: EdgeOrEnd, digits: Int) -> Int {
   while edge / step >= 10.pow(digits) { step *= 10 }
   step
 }
+
+// Whether some request might still straddle this edge, had all of them been posted with it. The
+// edge cuts each bucket that straddles it in two, which may be what causes a widening.
+pub fn Histogram.may_lose(self, edge: Edge) -> Bool {
+  cut = @buckets.count(bucket => bucket.range.above < edge < bucket.range.up_to)
+  may_widen = @may_be_widened or @buckets.size + cut > max_buckets
+  cut > 0 and may_widen and not is_round(edge)
+}
+
+// Whether the edge has just one significant digit, so that no bucket is ever widened past it.
+fn is_round(edge: Edge) -> Bool { edge % rounding_step(edge, 1) == 0 }
 
 // How many requests are known to be within a limit, known to be over it, or in a bucket that
 // straddles it.

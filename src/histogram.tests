@@ -60,3 +60,19 @@ test "even ranges of every width are brought within the limit" {
   histogram.limit_size()
   expect histogram.buckets.size == 139 * 138 / 2  // 9 edges for each of 15 powers, and 4 others
 }
+
+test "a histogram stays marked as widened, on either side of a merge" {
+  var wide = finely_cut(max_buckets + 1), plain = finely_cut(3)
+  wide.limit_size()
+  wide.merge(plain)
+  expect wide.may_be_widened and not plain.may_be_widened
+  plain.merge(wide)
+  expect plain.may_be_widened
+}
+
+test "a histogram from the first version may have been widened, if it has enough requests" {
+  (total, may_be_widened) = each((20_000, false), (20_001, true))
+  buckets: List<Bucket> = [bucket(10, 20, total)]
+  expect Histogram.upgrade(HistogramV1 { buckets, total })
+    == Histogram { buckets, total, may_be_widened }
+}

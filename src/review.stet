@@ -12,6 +12,7 @@ pub fn evidence_by_window(state: State, target: Target, windows: Windows) -> Lis
     edit sum = found[at]
     sum.inside = sum.inside.plus(piece.inside)
     sum.borderline = sum.borderline.plus(piece.borderline)
+    if piece.may_lose_edge { sum.may_lose_edge = true }
   })
 
   found
@@ -39,15 +40,13 @@ fn scan(state: State, target: Target, windows: Windows, visit: fn(Str, Int, Evid
   for server in state.servers_in(target.servers) {
     state.scan(server, period, (slot, histogram) => {
       tally = histogram.tally(target.limit)
+      may_lose_edge = histogram.may_lose(target.limit)
       first = windows.partition_point(window => window.to <= slot.start)
       end = windows.partition_point(window => window.from < slot.end())
       for at in first..end {
-        is_inside = windows[at].covers(slot)
-        visit(
-          server,
-          at,
-          if is_inside { Evidence { inside: tally } } else { Evidence { borderline: tally } },
-        )
+        var piece = Evidence { may_lose_edge }
+        if windows[at].covers(slot) { piece.inside = tally } else { piece.borderline = tally }
+        visit(server, at, piece)
       }
     })
   }

@@ -13,6 +13,13 @@ pub fn post(server: Str, minute: Str, edges: Str, counts: Str) -> Reply {
   anonymous().post("/histograms", histogram_json(server, minute, edges, counts))
 }
 
+// Posts what a server with these edges would, had its requests taken this many milliseconds.
+pub fn post_durations(server: Str, minute: Str, edges: [Int], durations: [Int]) {
+  var counts = List.filled(edges.size + 1, 0)
+  for took in durations { counts[edges.partition_point(edge => edge < took)] += 1 }
+  expect post(server, minute, "{edges}", "{counts}").status() == 201
+}
+
 pub const eight = "2027-03-01T08:00:00Z"
 
 pub fn get(path: Str) -> Reply { anonymous().get(path) }

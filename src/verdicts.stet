@@ -53,7 +53,7 @@ fn show_verdicts(_: Anyone, request: Request, question: Question) -> Verdicts {
     var verdicts = List<VerdictView>()
     for (name, target) in targets {
       for at, evidence in review.evidence_by_window(state, target, windows) {
-        Evidence { inside, borderline } = evidence
+        Evidence { inside, borderline, may_lose_edge: _ } = evidence
         both = inside.plus(borderline)
         verdicts.push(VerdictView {
           target: name,

@@ -71,7 +71,7 @@ proof fn extremes_are_extreme(evidence: Evidence, truth: Truth, percent: Percent
     evidence.is_enough_at_best(percent)
   }
 
-  Evidence { inside, borderline } = evidence
+  Evidence { inside, borderline, may_lose_edge: _ } = evidence
   within = count_within(truth.in_period(), limit)
   over = truth.in_period().size - within
   most_within = inside.fast + inside.unsure + borderline.fast + borderline.unsure

@@ -1,0 +1,95 @@
+// Takes the advice: posts the same requests with the advised edge, and looks at the verdict.
+import server/scenarios { day, power_loss, start, wait }
+import ./scenes { between, get, post_durations, set_target, verdicts, with_server }
+
+with scenarios
+
+// What a program posts for one minute, in milliseconds.
+data Minute { edges: List<Int>, durations: List<Int> }
+
+const that_hour = between("08:00:00", "09:00:00")
+
+// The server `without` posts the minutes as they are, and `with` adds an edge at the limit. Each
+// has a target of the same name.
+fn post_both_ways(minutes: [Minute], percentile: Str, limit: Int) {
+  for name in ["without", "with"] { _ = set_target(name, percentile, "{limit}", "[\"{name}\"]") }
+  for at, minute in minutes {
+    time = "2027-03-01T08:{at.zero_pad(2)}:00Z"
+    post_durations("without", time, minute.edges, minute.durations)
+    post_durations("with", time, (minute.edges + [limit]).sorted(), minute.durations)
+  }
+}
+
+fn fold_and_restart() {
+  wait(2 * day + 5m)
+  power_loss()
+  start([])
+}
+
+// Returns how many verdicts the advised edge settles, and how many it may settle.
+fn promised() -> (Int, Int) {
+  reply = get("/advice?{that_hour}&target=without")
+  (reply.int_at("edges.0.settles"), reply.int_at("edges.0.may_settle"))
+}
+
+fn verdict_with_edge() -> Text { verdicts("{that_hour}&target=with") }
+
+// Returns minutes that have this many different buckets, each with one request of over 1,000 s.
+fn clutter(buckets: Size) -> List<Minute> {
+  List
+    .filled_by(buckets, n => 1_000_001 + n)
+    .chunks(990)
+    .map(durations => Minute { edges: [durations[0] - 1] + durations, durations: copy durations })
+}
+
+// Returns a minute with a request on each side of the limit, both in one bucket.
+fn straddling(limit: Int) -> Minute {
+  Minute { edges: [limit - 10, limit + 10], durations: [limit, limit + 1] }
+}
+
+test "an edge that settles a verdict does so wherever the requests fell, folded or not" {
+  (took, verdict) = each((300, "met"), (301, "missed"))
+  with_server(() => {
+    first = Minute { edges: [100, 500], durations: [50, took, 500] }
+    second = Minute { edges: [250], durations: [250, took] }
+    post_both_ways([first, second], "80", 300)
+    expect promised() == (1, 0) and verdict_with_edge() == verdict
+
+    fold_and_restart()
+    expect promised() == (1, 0) and verdict_with_edge() == verdict
+  })
+}
+
+test "an edge isn't promised to settle a verdict if a fold would have rounded it away" {
+  (buckets, limit, is_kept) = each(
+    (19_999, 1234, true),   // The edge makes it 20,000, which still fits.
+    (20_000, 1234, false),  // It's only widened because of the edge.
+    (20_001, 1234, false),  // It's widened either way, and has few buckets left.
+    (20_001, 2000, true),   // No rounding moves this edge.
+  )
+
+  with_server(() => {
+    // The target is met if two requests were within the limit, and only one was.
+    post_both_ways(clutter(buckets - 1) + [straddling(limit)], "0.009", limit)
+    expect promised() == (1, 0) and verdict_with_edge() == "missed"
+
+    fold_and_restart()
+    expect verdict_with_edge() == if is_kept { "missed" } else { "undecided" }
+    expect promised() == if is_kept { (1, 0) } else { (0, 1) }
+  })
+}
+
+test "a widened histogram that doesn't straddle the limit takes nothing from the promise" {
+  with_server(() => {
+    for minute in clutter(20_001) {
+      post_durations("other", "2027-03-01T08:00:00Z", minute.edges, minute.durations)
+    }
+
+    post_both_ways([straddling(1234)], "0.009", 1234)
+    for name in ["without", "with"] {
+      _ = set_target(name, "0.009", "1234", "[\"{name}\",\"other\"]")
+    }
+
+    expect promised() == (1, 0) and verdict_with_edge() == "missed"
+  })
+}
