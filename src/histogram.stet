@@ -52,6 +52,10 @@ pub spec fn known_over(buckets: [Bucket], limit: Int) -> Int {
   buckets.sum(bucket => if bucket.range.above >= limit { bucket.count } else { 0 })
 }
 
+pub spec fn count_in(buckets: [Bucket], range: Range) -> Int {
+  buckets.sum(bucket => if bucket.range == range { bucket.count } else { 0 })
+}
+
 pub fn Histogram.empty() -> Histogram { Histogram {} }
 
 // `counts[i]` is the bucket that ends at `edges[i]`, and the last count is of all that's slower.
@@ -95,9 +99,30 @@ fn range_at(edges: [Edge], at: Int) -> Range {
   }
 }
 
-// Merging forgets nothing that either histogram showed.
+// Adds the other's requests to these. It's the only way for another module to change a histogram.
 pub fn Histogram.merge(edit self, other: Histogram) {
+  claim is_merge_of(self, old self, other)
+
+  @add_all(other)
+  @limit_size()
+}
+
+// Whether `both` has the requests of the other two, each in the bucket that it was in. Only if
+// those are too many may it show less than they did, and it never shows more.
+pub spec fn is_merge_of(both: Histogram, first: Histogram, second: Histogram) -> Bool {
+  is_exact = shows_both(both.buckets, first.buckets, second.buckets)
+    and both.may_be_widened == (first.may_be_widened or second.may_be_widened)
+  is_widened = first.buckets.size + second.buckets.size > max_buckets
+    and both.may_be_widened
+    and shows_no_more(both.buckets, first.buckets + second.buckets)
+
+  both.total == first.total + second.total and (is_exact or is_widened)
+}
+
+fn Histogram.add_all(edit self, other: Histogram) {
   claim @total == old @total + other.total
+  claim @buckets.size <= (old @buckets).size + other.buckets.size
+  claim @may_be_widened == (old @may_be_widened or other.may_be_widened)
   claim shows_both(@buckets, old @buckets, other.buckets)
 
   for at, bucket in other.buckets {
@@ -110,10 +135,13 @@ pub fn Histogram.merge(edit self, other: Histogram) {
 }
 
 pub spec fn shows_both(merged: [Bucket], first: [Bucket], second: [Bucket]) -> Bool {
-  every limit: Edge {
-    known_within(merged, limit) == known_within(first, limit) + known_within(second, limit)
-      and known_over(merged, limit) == known_over(first, limit) + known_over(second, limit)
+  every range: Range {
+    count_in(merged, range) == count_in(first, range) + count_in(second, range)
   }
+    and every limit: Edge {
+      known_within(merged, limit) == known_within(first, limit) + known_within(second, limit)
+        and known_over(merged, limit) == known_over(first, limit) + known_over(second, limit)
+    }
 }
 
 fn Histogram.add(edit self, bucket: Bucket) {
@@ -136,7 +164,7 @@ pub const max_buckets = 20_000
 // A program whose edges keep changing would make a merged histogram grow without end. So past
 // `max_buckets`, its edges are rounded outward until half of that is left. One significant digit
 // always does it, as there are only 9,591 such ranges.
-pub fn Histogram.limit_size(edit self) {
+fn Histogram.limit_size(edit self) {
   claim @total == old @total
   claim shows_no_more(@buckets, old @buckets)
   claim if (old @buckets).size <= max_buckets { @buckets == old @buckets }

@@ -6,8 +6,8 @@ part proofs/honesty
 
 import ./evidence { Evidence, Percent }
 import ./histogram {
-  Count, Edge, Histogram, Tally, are_rising, known_over, known_within, posted_over, posted_within,
-  no_lower_edge, no_upper_edge,
+  Count, Edge, Histogram, Tally, are_rising, is_merge_of, known_over, known_within, posted_over,
+  posted_within, no_lower_edge, no_upper_edge,
 }
 import ./sample { Sample }
 
@@ -58,17 +58,16 @@ pub proof fn posted_histogram_is_true(edges: [Edge], counts: [Count], durations:
   }
 }
 
-// What's done to store, fold or gather a histogram. A claim can't call a method that edits.
-pub fn merged(first: Histogram, second: Histogram) -> Histogram {
-  var both = copy first
-  both.merge(second)
-  both.limit_size()
-  both
-}
-
-pub proof fn merged_histogram_is_true(a: Histogram, b: Histogram, in_a: [Int], in_b: [Int]) {
-  require is_true_of(a, in_a), is_true_of(b, in_b)
-  claim if merged(a, b) returns both { is_true_of(both, in_a + in_b) }
+// `Histogram.merge` claims `is_merge_of`, and is what stores, folds and gathers histograms.
+pub proof fn merged_histogram_is_true(
+  both: Histogram,
+  a: Histogram,
+  b: Histogram,
+  in_a: [Int],
+  in_b: [Int],
+) {
+  require is_merge_of(both, a, b), is_true_of(a, in_a), is_true_of(b, in_b)
+  claim is_true_of(both, in_a + in_b)
 }
 
 // The true durations behind a Sample. The borderline ones are split by whether they were in the

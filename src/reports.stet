@@ -37,7 +37,6 @@ fn gather(state: State, group: [Pattern], period: Period) -> Findings {
       has_posted = true
       edit part = if period.covers(slot) { found.sample.inside } else { found.sample.borderline }
       part.merge(histogram)
-      part.limit_size()
     })
 
     if has_posted { found.servers.push(server) }

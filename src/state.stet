@@ -69,7 +69,6 @@ fn State.add_histogram(edit self, server: Str, slot: Slot, added: Histogram) {
   key = slot_key(server, slot)
   var merged = @histograms.get(key) else Histogram.empty()
   merged.merge(added)
-  merged.limit_size()
   @histograms.put(key, merged)
 }
 
