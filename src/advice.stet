@@ -1,6 +1,7 @@
 // Works out which extra bucket edge would settle the most undecided verdicts.
+import ./calendar { Windows }
 import ./histogram { Edge }
-import ./review { Windows }
+import ./review
 import ./state { State, Target }
 
 pub data Suggestion {

@@ -13,11 +13,30 @@ const hours_kept_for = 60 * 24h
 // One minute, hour or day.
 pub data Slot { grain: Grain, start: Moment } where start == start.round_down(grain.length)
 
+// Times stop some 18,000 years from 1970, which cuts the first and last slots short. No period has
+// the very last moment.
+pub const last_moment = Moment.epoch() + 1us * (1 << 59)
+
+spec fn slot_number(grain: Grain, moment: Moment) -> Int {
+  moment.micros().floor_div(grain.length.micros())
+}
+
+pub spec fn Slot.has(self, moment: Moment) -> Bool {
+  claim result == (@start <= moment < @end())
+
+  slot_number(@grain, moment) == slot_number(@grain, @start) and moment != last_moment
+}
+
 pub fn Slot.containing(grain: Grain, moment: Moment) -> Slot {
+  claim result.grain == grain and (result.has(moment) or moment == last_moment)
+
   Slot { grain, start: moment.round_down(grain.length) }
 }
 
-pub fn Slot.end(self) -> Moment { @start + @grain.length }
+pub fn Slot.end(self) -> Moment {
+  cut_off = 1us * @start.micros().floor_mod(@grain.length.micros())
+  @start + (@grain.length - cut_off)
+}
 
 // Returns the hour or day that this slot is folded into, and when. A day is never folded.
 pub fn Slot.fold(self) -> Fold? {
@@ -39,12 +58,62 @@ pub data Fold { into: Slot, due: Moment }
 // The moments from `from` on, and before `to`.
 pub data Period { from: Moment, to: Moment } where from < to
 
-pub fn Period.covers(self, slot: Slot) -> Bool { @from <= slot.start and slot.end() <= @to }
+pub spec fn Period.has(self, moment: Moment) -> Bool { @from <= moment < @to }
+
+pub fn Period.covers(self, slot: Slot) -> Bool {
+  claim result == every moment: Moment {
+    if slot.has(moment) { @has(moment) }
+  }
+
+  prove slot.has(slot.start) and slot.has(slot.end() - 1us)
+  @from <= slot.start and slot.end() <= @to
+}
+
+pub spec fn Period.overlaps(self, slot: Slot) -> Bool {
+  claim result == any moment: Moment { slot.has(moment) and @has(moment) }
+
+  first = max(@from, slot.start)
+  prove if slot.start < @to and @from < slot.end() { slot.has(first) and @has(first) }
+  slot.start < @to and @from < slot.end()
+}
+
+// Each window starts where the last one ends.
+pub type Windows = List<Period>
+  where it.size > 0 and every at in 1..it.size { it[at - 1].to == it[at].from }
+
+// How many slots of this grain the period overlaps.
+pub spec fn Period.slot_count(self, grain: Grain) -> Int {
+  slot_number(grain, @to - 1us) - slot_number(grain, @from) + 1
+}
 
 // Cuts the period wherever a slot of this grain ends, or returns none if there'd be too many parts.
-pub fn Period.split(self, grain: Grain, max_parts: Int) -> List<Period>? {
+pub fn Period.split(self, grain: Grain, max_parts: Int) -> Windows? {
+  claim (result is none) == (@slot_count(grain) > max_parts)
+  claim if result is some(windows) {
+    windows.size == @slot_count(grain)
+      and windows[0].from == @from
+      and windows[windows.size - 1].to == @to
+      and every at in 1..windows.size { windows[at - 1].to == windows[at].from }
+      and every window in windows { window.slot_count(grain) == 1 }
+  }
+
   var parts = List<Period>(), from = @from
   while from < @to {
+    invariant @from <= from <= @to
+    invariant if parts.size == 0 {
+      from == @from
+    } else {
+      @from < from
+        and parts.size <= max_parts
+        and parts[0].from == @from
+        and parts[parts.size - 1].to == from
+        and parts.size == Period { from: @from, to: from }.slot_count(grain)
+        and (from == @to or from == from.round_down(grain.length))
+    }
+
+    invariant every at in 1..parts.size { parts[at - 1].to == parts[at].from }
+    invariant every part in parts { part.slot_count(grain) == 1 }
+
     if parts.size >= max_parts { return none }
     to = min(Slot.containing(grain, from).end(), @to)
     parts.push(Period { from, to })

@@ -239,6 +239,21 @@ test "a folded hour decides nothing about its minutes alone" {
   })
 }
 
+test "the first and last days that a time can name are cut at midnight too" {
+  (from, minute, to) = each(
+    ("-016298-09-08T13:14:56.576512Z", "-016298-09-09T13:15:00Z", "-016298-09-10T00:00:00Z"),
+    ("+020237-04-24T00:00:00Z", "+020237-04-25T10:45:00Z", "+020237-04-25T10:45:03.423488Z"),
+  )
+
+  with_server(() => {
+    _ = set_target("all", "50", "10")
+    expect post("a", minute, "[10]", "[3,0]").status() == 201
+    wait(2m)
+    expect verdicts("from={from.percent_encode()}&to={to.percent_encode()}&per=day")
+      == "no_requests met"
+  })
+}
+
 test "verdicts can be asked for by target, and not without end" {
   with_server(() => {
     _ = post("a", eight, "[10, 20]", "[0,1,0]")

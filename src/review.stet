@@ -1,10 +1,7 @@
 // Gathers the evidence on a target, for each of a run of windows of time.
-import ./calendar { Period }
+import ./calendar { Period, Windows }
 import ./evidence { Evidence }
 import ./state { State, Target }
-
-// Each window starts where the last one ends.
-pub type Windows = List<Period> where it.size > 0
 
 pub fn evidence_by_window(state: State, target: Target, windows: Windows) -> List<Evidence> {
   var found = List.filled(windows.size, Evidence {})

@@ -4,12 +4,12 @@ import json { Json, RawJson }
 import server/http { Anyone, Request }
 import server/verbs { Verbs }
 import ./advice
-import ./calendar { Grain }
+import ./calendar { Grain, Windows }
 import ./evidence { Evidence, Verdict }
 import ./inputs { invalid }
 import ./numbers
 import ./reports { RequestCount }
-import ./review { Windows }
+import ./review
 import ./state { State, Target, database }
 
 pub fn add_routes(edit router: http.Router<()>) {
