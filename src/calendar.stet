@@ -38,10 +38,14 @@ pub fn Slot.end(self) -> Moment {
   @start + (@grain.length - cut_off)
 }
 
+pub spec fn Slot.is_part_of(self, longer: Slot) -> Bool {
+  @grain.length < longer.grain.length and longer.start <= @start and @end() <= longer.end()
+}
+
 // Returns the hour or day that this slot is folded into, and when. A day is never folded.
 pub fn Slot.fold(self) -> Fold? {
   // Folding never moves a request to a slot that it may not have been in.
-  claim if result is some(fold) { fold.into.start <= @start and @end() <= fold.into.end() }
+  claim if result is some(fold) { @is_part_of(fold.into) }
 
   (coarser, kept_for) = match @grain {
     :minute => (Grain.hour, minutes_kept_for)

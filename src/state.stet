@@ -3,13 +3,13 @@ import server/saved_state { Tx }
 import server/store
 import ./calendar { Grain, Period, Slot }
 import ./evidence { Percent }
-import ./histogram { Count, Edge, Histogram }
+import ./histogram { Count, Edge, Histogram, is_merge_of }
 import ./names { Group, Pattern }
 
 // A server, the name of a grain, and the start of a slot of that grain.
 pub type SlotKey = (Text, Text, Moment)
 
-fn slot_key(server: Str, slot: Slot) -> SlotKey { (server, slot.grain.name, slot.start) }
+pub fn slot_key(server: Str, slot: Slot) -> SlotKey { (server, slot.grain.name, slot.start) }
 
 fn slot_of(key: SlotKey) -> Slot {
   Slot { grain: Grain.from_name(key.1) else panic("a key names a grain"), start: key.2 }
@@ -48,16 +48,69 @@ pub State is saved_state.Stored {
 
     kept_count = tx.keeps_rule("the histograms hold just the requests that were reported", adds_up)
     proved require kept_count
+
+    // This is what makes the stored histograms stay true (honesty.stet). It's proved of every route
+    // and job, and isn't checked as they run.
+    if not tx.skips_proof {
+      proved require after.follows(before)
+    }
   }
 }
 
+// Whether a change is one post or one fold, or else leaves the requests alone.
+pub spec fn State.follows(self, before: State) -> Bool {
+  @has_requests_of(before)
+    or any key: SlotKey, posted: Histogram { @follows_post(before, key, posted) }
+    or any server: Text, slot: Slot, into: Slot { @follows_fold(before, server, slot, into) }
+}
+
+pub spec fn State.has_requests_of(self, before: State) -> Bool {
+  every key: SlotKey { @stored(key) == before.stored(key) } and @has_reports_of(before)
+}
+
+// A post adds to one histogram, and to the count of the server that it belongs to.
+pub spec fn State.follows_post(self, before: State, key: SlotKey, posted: Histogram) -> Bool {
+  is_merge_of(@stored(key), before.stored(key), posted)
+    and every other: SlotKey { other == key or @stored(other) == before.stored(other) }
+    and (@reported.row(key.0) is some(count)
+      and count == (before.reported.row(key.0) else 0) + posted.total)
+    and every other: Text {
+      other == key.0 or @reported.row(other) == before.reported.row(other)
+    }
+}
+
+// A fold moves a slot's requests to a longer slot that contains it, of the same server.
+pub spec fn State.follows_fold(self, before: State, server: Str, slot: Slot, into: Slot) -> Bool {
+  from = slot_key(server, slot)
+  to = slot_key(server, into)
+  slot.is_part_of(into)
+    and @stored(from) == Histogram.empty()
+    and is_merge_of(@stored(to), before.stored(to), before.stored(from))
+    and every other: SlotKey {
+      other == from or other == to or @stored(other) == before.stored(other)
+    }
+    and @has_reports_of(before)
+}
+
+spec fn State.has_reports_of(self, before: State) -> Bool {
+  every server: Text { @reported.row(server) == before.reported.row(server) }
+}
+
+pub spec fn State.stored(self, key: SlotKey) -> Histogram {
+  @histograms.row(key) else Histogram.empty()
+}
+
 pub fn State.record(edit self, server: Str, minute: Slot, posted: Histogram) {
+  claim @follows_post(old self, slot_key(server, minute), posted)
+
   @add_histogram(server, minute, posted)
   @reported.put(server, (@reported.get(server) else 0) + posted.total)
 }
 
 // Moves a minute's requests into its hour, or an hour's into its day.
 pub fn State.fold(edit self, key: SlotKey) {
+  claim slot_of(key).fold() is some(due) and @follows_fold(old self, key.0, slot_of(key), due.into)
+
   fold = slot_of(key).fold() else panic("a day never falls due")
   folded = @histograms.get(key) else panic("a row that's due is there")
   @histograms.remove(key)
