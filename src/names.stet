@@ -12,6 +12,16 @@ pub type Group = List<Pattern>
   where 1 <= it.size <= 1000 and it.sum(pattern => pattern.size) <= 20_000,
     "must have 1 to 1000 names or patterns, of up to 20000 bytes in all"
 
+pub spec fn is_in_group(server: Str, group: [Pattern]) -> Bool {
+  any pattern in group {
+    if pattern.strip_suffix("*") is some(prefix) {
+      server.starts_with(prefix)
+    } else {
+      server == pattern
+    }
+  }
+}
+
 fn is_name(text: Str) -> Bool {
   1 <= text.size <= 200 and text.bytes.all(c => c.is_letter() or c.is_digit() or "-_.:".has(c))
 }

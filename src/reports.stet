@@ -31,16 +31,11 @@ data Findings { sample: Sample = Sample {}, servers: List<Text> = [] }
 
 fn gather(state: State, group: [Pattern], period: Period) -> Findings {
   var found = Findings {}
-  for server in state.servers_in(group) {
-    var has_posted = false
-    state.scan(server, period, (slot, histogram) => {
-      has_posted = true
-      edit part = if period.covers(slot) { found.sample.inside } else { found.sample.borderline }
-      part.merge(histogram)
-    })
-
-    if has_posted { found.servers.push(server) }
-  }
+  _ = state.scan(group, period, (server, slot, histogram) => {
+    edit part = if period.covers(slot) { found.sample.inside } else { found.sample.borderline }
+    part.merge(histogram)
+    if found.servers.last() != server { found.servers.push(server) }
+  })
 
   found
 }

@@ -34,17 +34,15 @@ pub fn straddling_servers(
 // the window's index.
 fn scan(state: State, target: Target, windows: Windows, visit: fn(Str, Int, Evidence)) {
   period = Period { from: windows[0].from, to: windows[windows.size - 1].to }
-  for server in state.servers_in(target.servers) {
-    state.scan(server, period, (slot, histogram) => {
-      tally = histogram.tally(target.limit)
-      may_lose_edge = histogram.may_lose(target.limit)
-      first = windows.partition_point(window => window.to <= slot.start)
-      end = windows.partition_point(window => window.from < slot.end())
-      for at in first..end {
-        var piece = Evidence { may_lose_edge }
-        if windows[at].covers(slot) { piece.inside = tally } else { piece.borderline = tally }
-        visit(server, at, piece)
-      }
-    })
-  }
+  _ = state.scan(target.servers, period, (server, slot, histogram) => {
+    tally = histogram.tally(target.limit)
+    may_lose_edge = histogram.may_lose(target.limit)
+    first = windows.partition_point(window => window.to <= slot.start)
+    end = windows.partition_point(window => window.from < slot.end())
+    for at in first..end {
+      var piece = Evidence { may_lose_edge }
+      if windows[at].covers(slot) { piece.inside = tally } else { piece.borderline = tally }
+      visit(server, at, piece)
+    }
+  })
 }

@@ -1,10 +1,12 @@
 // The stored data, and the rules that every change to it follows.
+part scanning, proofs/state
+
 import server/saved_state { Tx }
 import server/store
 import ./calendar { Grain, Period, Slot }
 import ./evidence { Percent }
 import ./histogram { Count, Edge, Histogram, is_merge_of }
-import ./names { Group, Pattern }
+import ./names { Group, Pattern, is_in_group }
 
 // A server, the name of a grain, and the start of a slot of that grain.
 pub type SlotKey = (Text, Text, Moment)
@@ -123,28 +125,4 @@ fn State.add_histogram(edit self, server: Str, slot: Slot, added: Histogram) {
   var merged = @histograms.get(key) else Histogram.empty()
   merged.merge(added)
   @histograms.put(key, merged)
-}
-
-// Returns each server that has posted and is in the group, once and in order.
-pub fn State.servers_in(self, group: [Pattern]) -> List<Text> {
-  var servers = Set<Text>()
-  for pattern in group {
-    if pattern.strip_suffix("*") is some(prefix) {
-      servers.extend(@reported.all().with_prefix(prefix).keys())
-    } else if @reported.has(pattern) {
-      servers.add(pattern)
-    }
-  }
-
-  servers.keys().sorted()
-}
-
-// Visits each of the server's histograms whose slot shares any time with the period.
-pub fn State.scan(self, server: Str, period: Period, visit: fn(Slot, Histogram)) {
-  for grain in Grain.all {
-    first = slot_key(server, Slot.containing(grain, period.from))
-    for row in @histograms.all().from(first).before((server, grain.name, period.to)) {
-      visit(Slot { grain, start: row.key().2 }, row.value())
-    }
-  }
 }

@@ -10,3 +10,28 @@ fn may_store_three(reported: Count) -> Bool {
 test "a change can't lose a request, or make one up" {
   expect may_store_three(3) and not may_store_three(4) and not may_store_three(2)
 }
+
+// Names that start with one another, and slots on both sides of 1970.
+const test_names = ["a", "a-", "a0", "B"]
+const test_slots = [-1_000_000, -256, -1, 0, 1, 255, 256, 1_000_000]
+
+type NameAt = Int where 0 <= it < test_names.size
+type SlotAt = Int where 0 <= it < test_slots.size
+data TestKey { name: NameAt, grain: Grain, slot: SlotAt }
+
+fn TestKey.key(self) -> SlotKey {
+  start = Moment.epoch() + @grain.length * test_slots[@slot]
+  slot_key(test_names[@name], Slot { grain: @grain, start })
+}
+
+// This is `keeps_key_order`, which the proofs suppose.
+test "the store gives just the rows between two keys" (
+  stored: List<TestKey>,
+  first: TestKey,
+  end: TestKey,
+) {
+  var state = State {}
+  for each in stored + [first, end] { state.histograms.put(each.key(), Histogram.empty()) }
+  expect state.between(first.key(), end.key()).keys()
+    == state.histograms.all().keys().filter(key => first.key() <= key and key < end.key())
+}

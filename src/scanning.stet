@@ -1,0 +1,160 @@
+// Finds the stored histograms for a period and a group of servers.
+part of state
+
+pub spec fn State.is_member(self, server: Str, group: [Pattern]) -> Bool {
+  @reported.row(server) is not none and is_in_group(server, group)
+}
+
+// Returns each server that has posted and is in the group, once and in order.
+fn State.servers_in(self, group: [Pattern]) -> List<Text> {
+  claim every server: Text { result.has(server) == @is_member(server, group) }
+  claim result.all_distinct(server => server)
+
+  var servers = Set<Text>()
+  for at, pattern in group {
+    invariant every server: Text { servers.has(server) == @is_member(server, group[..at]) }
+
+    if pattern.strip_suffix("*") is some(prefix) {
+      servers.extend(@reported.all().with_prefix(prefix).keys())
+    } else if @reported.has(pattern) {
+      servers.add(pattern)
+    }
+  }
+
+  servers.keys().sorted()
+}
+
+pub data Row { server: Text, slot: Slot, histogram: Histogram }
+pub type Visited = ProofOnly<List<Row>>
+
+pub spec fn Row.key(self) -> SlotKey { slot_key(@server, @slot) }
+pub spec fn State.has_row(self, row: Row) -> Bool { @histograms.row(row.key()) == row.histogram }
+
+// Whether these are just the group's rows that share any time with the period, each listed once.
+pub spec fn State.finds(self, rows: [Row], group: [Pattern], period: Period) -> Bool {
+  every row: Row {
+    is_wanted = @has_row(row) and @is_member(row.server, group) and period.overlaps(row.slot)
+    rows.count_of(row) == if is_wanted { 1 } else { 0 }
+  }
+}
+
+// Visits each of the group's histograms whose slot shares any time with the period, a server at a
+// time. For proofs, it returns the rows that it visited.
+pub fn State.scan(
+  self,
+  group: [Pattern],
+  period: Period,
+  visit: fn(Str, Slot, Histogram),
+) -> Visited {
+  claim if @keeps_key_order() { @finds(result, group, period) }
+
+  var seen: Visited = proof_only([])
+  servers = @servers_in(group)
+  for at, server in servers {
+    invariant if @keeps_key_order() {
+      every row: Row {
+        seen.count_of(row)
+          == if servers[..at].has(row.server) { @times_found(row, period) } else { 0 }
+      }
+    }
+
+    more = @scan_server(server, period, visit)
+    seen = proof_only(seen + more)
+  }
+
+  seen
+}
+
+spec fn State.times_found(self, row: Row, period: Period) -> Int {
+  opaque
+  if @has_row(row) and period.overlaps(row.slot) { 1 } else { 0 }
+}
+
+fn State.scan_server(
+  self,
+  server: Str,
+  period: Period,
+  visit: fn(Str, Slot, Histogram),
+) -> Visited {
+  claim if @keeps_key_order() {
+    every row: Row {
+      result.count_of(row) == if row.server == server { @times_found(row, period) } else { 0 }
+    }
+  }
+
+  var seen: Visited = proof_only([])
+  for done, grain in Grain.all {
+    invariant if @keeps_key_order() {
+      every row: Row {
+        is_done = row.server == server and Int(row.slot.grain) < done
+        seen.count_of(row) == if is_done { @times_found(row, period) } else { 0 }
+      }
+    }
+
+    more = @scan_grain(server, grain, period, visit)
+    seen = proof_only(seen + more)
+  }
+
+  seen
+}
+
+fn State.scan_grain(
+  self,
+  server: Str,
+  grain: Grain,
+  period: Period,
+  visit: fn(Str, Slot, Histogram),
+) -> Visited {
+  claim if @keeps_key_order() {
+    every row: Row {
+      is_wanted = row.server == server and row.slot.grain == grain
+      result.count_of(row) == if is_wanted { @times_found(row, period) } else { 0 }
+    }
+  }
+
+  first = slot_key(server, Slot.containing(grain, period.from))
+  end: SlotKey = (server, grain.name, period.to)
+  walk = @between(first, end)
+  spec all = walk.rows_left()
+  proof keys_of_period(server, grain, period, first, end)
+  var seen: Visited = proof_only([])
+  for found in walk {
+    invariant if @keeps_key_order() {
+      every row: Row {
+        is_done = all.get(row.key()) == row.histogram and not _rest.rows_left().has(row.key())
+        seen.count_of(row) == if is_done { 1 } else { 0 }
+      }
+    }
+
+    key = found.key()
+    slot = Slot { grain, start: key.2 }
+    histogram = found.value()
+    prove all.get(key) == histogram
+    prove if @keeps_key_order() { key == slot_key(server, slot) }
+    proof key_names_one_slot(server, slot)
+    visit(server, slot, histogram)
+    seen = proof_only(seen + [Row { server, slot, histogram }])
+  }
+
+  seen
+}
+
+fn State.between(
+  self,
+  first: SlotKey,
+  end: SlotKey,
+) -> store.Iter<SlotKey, Histogram, store.OnDisk> {
+  from self
+
+  @histograms.all().from(first).before(end)
+}
+
+// Whether the store gives just the rows between two keys, as it's documented to. The prover knows
+// that of keys with one or two parts, but not of these, so the claims suppose it and it's tested.
+pub spec fn State.keeps_key_order(self) -> Bool {
+  opaque
+  every first: SlotKey, end: SlotKey, key: SlotKey {
+    @between(first, end).rows_left().get(key)
+      == if first <= key and key < end { @histograms.row(key) } else { none }
+  }
+}
