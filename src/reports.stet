@@ -8,8 +8,9 @@ import ./histogram { Count, Histogram }
 import ./inputs
 import ./numbers
 import ./names { Group, Pattern }
+import ./rows { is_sample_of }
 import ./sample { Sample }
-import ./state { State, database }
+import ./state { Row, State, Visited, database }
 
 pub fn add_routes(edit router: http.Router<()>) {
   router.read("GET /servers", list_servers)
@@ -27,17 +28,27 @@ fn list_servers(_: Anyone, request: Request) -> Servers {
 }
 
 // What was found for a question, along with the servers that it came from.
-data Findings { sample: Sample = Sample {}, servers: List<Text> = [] }
+data Findings { sample: Sample, servers: List<Text>, rows: Visited }
 
 fn gather(state: State, group: [Pattern], period: Period) -> Findings {
-  var found = Findings {}
-  _ = state.scan(group, period, (server, slot, histogram) => {
-    edit part = if period.covers(slot) { found.sample.inside } else { found.sample.borderline }
-    part.merge(histogram)
-    if found.servers.last() != server { found.servers.push(server) }
+  claim if state.keeps_key_order() { state.finds(result.rows, group, period) }
+  claim is_sample_of(result.sample, result.rows, period)
+
+  var sample = Sample {}, servers = List<Text>()
+  spec var seen: [Row] = []
+  prove is_sample_of(sample, seen, period)  // This stays true after each row.
+  visited = state.scan(group, period, (server, slot, histogram) => {
+    spec before = sample
+    sample.add(histogram, is_inside: period.covers(slot))
+    if servers.last() != server { servers.push(server) }
+
+    spec row = Row { server, slot, histogram }
+    proof rows.sample_gains_row(sample, before, seen, row, period)
+    spec seen = seen + [row]
   })
 
-  found
+  prove seen == visited
+  Findings { sample, servers, rows: visited }
 }
 
 pub data RequestCount { at_least: Count, at_most: Count }
@@ -61,7 +72,7 @@ data HistogramView is Json {
 fn show_histogram(_: Anyone, request: Request, query: HistogramQuery) -> HistogramView {
   period = inputs.period(query.from, query.to)
   database.read(request, state => {
-    Findings { sample, servers } = gather(state, query.server, period)
+    Findings { sample, servers, rows: _ } = gather(state, query.server, period)
     HistogramView {
       servers,
       requests: request_count(sample),
@@ -95,7 +106,7 @@ data Percentiles is Json {
 fn show_percentiles(_: Anyone, request: Request, query: PercentilesQuery) -> Percentiles {
   period = inputs.period(query.from, query.to)
   database.read(request, state => {
-    Findings { sample, servers } = gather(state, query.server, period)
+    Findings { sample, servers, rows: _ } = gather(state, query.server, period)
     percentiles = query.p.filter_map(percent => bounds_view(sample, percent))
     Percentiles { servers, requests: request_count(sample), percentiles }
   })

@@ -1,6 +1,8 @@
 // What's known about the requests of one period.
 import ./evidence { Evidence, Percent }
-import ./histogram { Count, Edge, EdgeOrEnd, Histogram, Range, no_lower_edge, no_upper_edge }
+import ./histogram {
+  Count, Edge, EdgeOrEnd, Histogram, Range, is_merge_of, no_lower_edge, no_upper_edge,
+}
 
 pub data Sample {
   // The requests that are certainly in the period.
@@ -8,6 +10,21 @@ pub data Sample {
 
   // Those of the slots that the period cuts through. Any of them may be in it, or none.
   borderline: Histogram = Histogram.empty(),
+}
+
+pub fn Sample.add(edit self, added: Histogram, is_inside: Bool) {
+  claim @gained(old self, added, is_inside)
+
+  if is_inside { @inside.merge(added) } else { @borderline.merge(added) }
+}
+
+pub spec fn Sample.gained(self, before: Sample, added: Histogram, is_inside: Bool) -> Bool {
+  opaque
+  if is_inside {
+    is_merge_of(@inside, before.inside, added) and @borderline == before.borderline
+  } else {
+    is_merge_of(@borderline, before.borderline, added) and @inside == before.inside
+  }
 }
 
 pub fn Sample.fewest_requests(self) -> Count { @inside.total }

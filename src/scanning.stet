@@ -58,8 +58,36 @@ pub fn State.scan(
       }
     }
 
-    more = @scan_server(server, period, visit)
-    seen = proof_only(seen + more)
+    for done, grain in Grain.all {
+      invariant if @keeps_key_order() {
+        every row: Row {
+          is_done =
+            servers[..at].has(row.server) or (row.server == server and Int(row.slot.grain) < done)
+          seen.count_of(row) == if is_done { @times_found(row, period) } else { 0 }
+        }
+      }
+
+      walk = @walk(server, grain, period)
+      spec all = walk.rows_left()
+      spec earlier = seen
+      for found in walk {
+        invariant if @keeps_key_order() {
+          every row: Row {
+            is_done = all.get(row.key()) == row.histogram and not _rest.rows_left().has(row.key())
+            seen.count_of(row) == earlier.count_of(row) + if is_done { 1 } else { 0 }
+          }
+        }
+
+        key = found.key()
+        slot = Slot { grain, start: key.2 }
+        histogram = found.value()
+        prove all.get(key) == histogram
+        prove if @keeps_key_order() { key == slot_key(server, slot) }
+        proof key_names_one_slot(server, slot)
+        visit(server, slot, histogram)
+        seen = proof_only(seen + [Row { server, slot, histogram }])
+      }
+    }
   }
 
   seen
@@ -67,83 +95,37 @@ pub fn State.scan(
 
 spec fn State.times_found(self, row: Row, period: Period) -> Int {
   opaque
+
+  claim 0 <= result <= 1
+
   if @has_row(row) and period.overlaps(row.slot) { 1 } else { 0 }
 }
 
-fn State.scan_server(
-  self,
-  server: Str,
-  period: Period,
-  visit: fn(Str, Slot, Histogram),
-) -> Visited {
+// Returns a server's rows of one grain that share any time with the period.
+fn State.walk(self, server: Str, grain: Grain, period: Period) -> Walk {
+  from self
   claim if @keeps_key_order() {
-    every row: Row {
-      result.count_of(row) == if row.server == server { @times_found(row, period) } else { 0 }
+    every key: SlotKey {
+      if result.rows_left().has(key) { key.0 == server and key.1 == grain.name }
     }
   }
 
-  var seen: Visited = proof_only([])
-  for done, grain in Grain.all {
-    invariant if @keeps_key_order() {
-      every row: Row {
-        is_done = row.server == server and Int(row.slot.grain) < done
-        seen.count_of(row) == if is_done { @times_found(row, period) } else { 0 }
-      }
-    }
-
-    more = @scan_grain(server, grain, period, visit)
-    seen = proof_only(seen + more)
-  }
-
-  seen
-}
-
-fn State.scan_grain(
-  self,
-  server: Str,
-  grain: Grain,
-  period: Period,
-  visit: fn(Str, Slot, Histogram),
-) -> Visited {
   claim if @keeps_key_order() {
     every row: Row {
-      is_wanted = row.server == server and row.slot.grain == grain
-      result.count_of(row) == if is_wanted { @times_found(row, period) } else { 0 }
+      (result.rows_left().get(row.key()) == row.histogram)
+        == (row.server == server and row.slot.grain == grain and @times_found(row, period) == 1)
     }
   }
 
   first = slot_key(server, Slot.containing(grain, period.from))
   end: SlotKey = (server, grain.name, period.to)
-  walk = @between(first, end)
-  spec all = walk.rows_left()
   proof keys_of_period(server, grain, period, first, end)
-  var seen: Visited = proof_only([])
-  for found in walk {
-    invariant if @keeps_key_order() {
-      every row: Row {
-        is_done = all.get(row.key()) == row.histogram and not _rest.rows_left().has(row.key())
-        seen.count_of(row) == if is_done { 1 } else { 0 }
-      }
-    }
-
-    key = found.key()
-    slot = Slot { grain, start: key.2 }
-    histogram = found.value()
-    prove all.get(key) == histogram
-    prove if @keeps_key_order() { key == slot_key(server, slot) }
-    proof key_names_one_slot(server, slot)
-    visit(server, slot, histogram)
-    seen = proof_only(seen + [Row { server, slot, histogram }])
-  }
-
-  seen
+  @between(first, end)
 }
 
-fn State.between(
-  self,
-  first: SlotKey,
-  end: SlotKey,
-) -> store.Iter<SlotKey, Histogram, store.OnDisk> {
+type Walk = store.Iter<SlotKey, Histogram, store.OnDisk>
+
+fn State.between(self, first: SlotKey, end: SlotKey) -> Walk {
   from self
 
   @histograms.all().from(first).before(end)
