@@ -18,7 +18,7 @@ pub data Advice { undecided: Int, suggestions: List<Suggestion> }
 pub fn advise(state: State, targets: [(Text, Target)], windows: Windows) -> Advice {
   var undecided = 0, by_edge = Map<Edge, Suggestion>()
   for (name, target) in targets {
-    found = review.evidence_by_window(state, target, windows)
+    found = review.evidence_by_window(state, target, windows).by_window
     undecided += found.count(evidence => evidence.verdict(target.percentile) == :undecided)
     effects = found.map(evidence => evidence.edge_effect(target.percentile))
     if effects.all(effect => effect == :no_help) { continue }

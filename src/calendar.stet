@@ -85,6 +85,33 @@ pub spec fn Period.overlaps(self, slot: Slot) -> Bool {
 pub type Windows = List<Period>
   where it.size > 0 and every at in 1..it.size { it[at - 1].to == it[at].from }
 
+// The period that the windows make up.
+pub fn whole(windows: Windows) -> Period {
+  claim every window in windows { result.from <= window.from and window.to <= result.to }
+
+  proof windows_are_in_order(windows)
+  Period { from: windows[0].from, to: windows[windows.size - 1].to }
+}
+
+// Returns the index of the first window that overlaps the slot, and of the one after the last.
+pub fn overlapped(windows: Windows, slot: Slot) -> (Int, Int) {
+  claim 0 <= result.0 and result.1 <= windows.size
+  claim every at in 0..windows.size { windows[at].overlaps(slot) == (result.0 <= at < result.1) }
+
+  proof windows_are_in_order(windows)
+  end = slot.end()
+  (
+    windows.partition_point(window => window.to <= slot.start),
+    windows.partition_point(window => window.from < end),
+  )
+}
+
+proof fn windows_are_in_order(windows: Windows) {
+  claim every later in 0..windows.size {
+    every at in 0..later { windows[at].to <= windows[later].from }
+  }
+}
+
 // How many slots of this grain the period overlaps.
 pub spec fn Period.slot_count(self, grain: Grain) -> Int {
   slot_number(grain, @to - 1us) - slot_number(grain, @from) + 1

@@ -1,5 +1,5 @@
 // What the buckets show about one limit, and whether enough requests were within it.
-import ./histogram { Tally }
+import ./histogram { Edge, Histogram, Tally, is_at_risk, known_over, known_within }
 
 pub type Percent = Decimal(4) where 0 < it <= 100
 
@@ -12,6 +12,31 @@ pub data Evidence {
 
   // Whether widening might have rounded away an edge at the limit, in any of their histograms.
   may_lose_edge: Bool = false,
+}
+
+// Whether this is `before` with one more histogram's tally at the limit.
+pub spec fn Evidence.gained(
+  self,
+  before: Evidence,
+  added: Histogram,
+  limit: Edge,
+  is_inside: Bool,
+) -> Bool {
+  opaque
+  @may_lose_edge == (before.may_lose_edge or is_at_risk(added, limit))
+    and if is_inside {
+      adds_tally(@inside, before.inside, added, limit) and @borderline == before.borderline
+    } else {
+      adds_tally(@borderline, before.borderline, added, limit) and @inside == before.inside
+    }
+}
+
+spec fn adds_tally(after: Tally, before: Tally, added: Histogram, limit: Edge) -> Bool {
+  fast = known_within(added.buckets, limit)
+  slow = known_over(added.buckets, limit)
+  after.fast == before.fast + fast
+    and after.slow == before.slow + slow
+    and after.unsure == before.unsure + added.total - fast - slow
 }
 
 pub type Verdict = met | missed | undecided | no_requests

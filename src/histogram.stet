@@ -222,13 +222,41 @@ fn rounding_step(edge: EdgeOrEnd, digits: Int) -> Int {
 // Whether some request might still straddle this edge, had all of them been posted with it. The
 // edge cuts each bucket that straddles it in two, which may be what causes a widening.
 pub fn Histogram.may_lose(self, edge: Edge) -> Bool {
+  claim result == is_at_risk(self, edge)
+
   cut = @buckets.count(bucket => bucket.range.above < edge < bucket.range.up_to)
   may_widen = @may_be_widened or @buckets.size + cut > max_buckets
   cut > 0 and may_widen and not is_round(edge)
 }
 
+pub spec fn is_at_risk(histogram: Histogram, edge: Edge) -> Bool {
+  cut = straddling(histogram.buckets, edge)
+  cut > 0
+    and not is_one_digit(edge)
+    and (histogram.may_be_widened or histogram.buckets.size + cut > max_buckets)
+}
+
+pub spec fn straddling(buckets: [Bucket], edge: Edge) -> Int {
+  buckets.count(bucket => bucket.range.above < edge < bucket.range.up_to)
+}
+
 // Whether the edge has just one significant digit, so that no bucket is ever widened past it.
-fn is_round(edge: Edge) -> Bool { edge % rounding_step(edge, 1) == 0 }
+fn is_round(edge: Edge) -> Bool {
+  claim result == is_one_digit(edge)
+
+  var digits = Int(edge)
+  while digits >= 10 and digits % 10 == 0 {
+    invariant digits >= 0 and is_one_digit(digits) == is_one_digit(edge)
+
+    digits /= 10
+  }
+
+  digits < 10
+}
+
+pub spec fn is_one_digit(number: Int) -> Bool {
+  number < 10 or (number % 10 == 0 and is_one_digit(number / 10))
+}
 
 // How many requests are known to be within a limit, known to be over it, or in a bucket that
 // straddles it.

@@ -1,18 +1,89 @@
 // Gathers the evidence on a target, for each of a run of windows of time.
-import ./calendar { Period, Windows }
-import ./evidence { Evidence }
-import ./state { State, Target }
+part proofs/review
 
-pub fn evidence_by_window(state: State, target: Target, windows: Windows) -> List<Evidence> {
-  var found = List.filled(windows.size, Evidence {})
-  scan(state, target, windows, (_, at, piece) => {
-    edit sum = found[at]
-    sum.inside = sum.inside.plus(piece.inside)
-    sum.borderline = sum.borderline.plus(piece.borderline)
-    if piece.may_lose_edge { sum.may_lose_edge = true }
+import ./calendar { Period, Slot, Windows, overlapped, whole }
+import ./evidence { Evidence }
+import ./histogram { Edge, Histogram }
+import ./names { Pattern }
+import ./rows { evidence_gains_row, is_evidence_of, overlapping }
+import ./state { Row, State, Target, Visited }
+
+// The evidence for each window, and for proofs, the rows that any of them overlaps.
+pub data Review { by_window: List<Evidence>, rows: Visited }
+
+pub fn evidence_by_window(state: State, target: Target, windows: Windows) -> Review {
+  claim if state.keeps_key_order() {
+    every window in windows {
+      state.finds(overlapping(result.rows, window), target.servers, window)
+    }
+  }
+
+  claim is_review_of(result.by_window, result.rows, windows, target.limit)
+
+  var by_window = List.filled(windows.size, Evidence {})
+  spec var seen: [Row] = []
+  prove is_review_of(by_window, seen, windows, target.limit)  // This stays true after each row.
+  period = whole(windows)
+  visited = state.scan(target.servers, period, (server, slot, histogram) => {
+    spec before = by_window
+    add_evidence(edit by_window, windows, slot, histogram, target.limit)
+
+    spec row = Row { server, slot, histogram }
+    proof review_gains_row(by_window, before, seen, row, windows, target.limit)
+    spec seen = seen + [row]
   })
 
-  found
+  prove seen == visited
+  proof finds_each_window(state, visited, target.servers, period, windows)
+  Review { by_window, rows: visited }
+}
+
+pub spec fn is_review_of(
+  by_window: [Evidence],
+  rows: [Row],
+  windows: [Period],
+  limit: Edge,
+) -> Bool {
+  opaque
+  by_window.size == windows.size and every at, window in windows {
+    is_evidence_of(by_window[at], overlapping(rows, window), window, limit)
+  }
+}
+
+fn add_evidence(
+  edit by_window: List<Evidence>,
+  windows: Windows,
+  slot: Slot,
+  histogram: Histogram,
+  limit: Edge,
+) {
+  claim if (old by_window).size == windows.size {
+    each_gained(by_window, old by_window, windows, slot, histogram, limit)
+  }
+
+  tally = histogram.tally(limit)
+  may_lose_edge = histogram.may_lose(limit)
+  (first, end) = overlapped(windows, slot)
+  for at in first..end {
+    invariant by_window.size == (old by_window).size
+    invariant every other in 0..by_window.size {
+      if first <= other < at and other < windows.size {
+        by_window[other].gained(
+          (old by_window)[other],
+          histogram,
+          limit,
+          windows[other].covers(slot),
+        )
+      } else {
+        by_window[other] == (old by_window)[other]
+      }
+    }
+
+    edit sum = by_window[at]
+    edit part = if windows[at].covers(slot) { sum.inside } else { sum.borderline }
+    part = part.plus(tally)
+    if may_lose_edge { sum.may_lose_edge = true }
+  }
 }
 
 // Returns the servers that have requests straddling the limit in any of the chosen windows.
@@ -23,26 +94,13 @@ pub fn straddling_servers(
   is_chosen: fn(Int) -> Bool,
 ) -> Set<Text> {
   var servers = Set<Text>()
-  scan(state, target, windows, (server, at, piece) => {
-    if is_chosen(at) and piece.inside.unsure + piece.borderline.unsure > 0 { servers.add(server) }
+  _ = state.scan(target.servers, whole(windows), (server, slot, histogram) => {
+    if histogram.tally(target.limit).unsure == 0 { return }
+    (first, end) = overlapped(windows, slot)
+    for at in first..end {
+      if is_chosen(at) { servers.add(server) }
+    }
   })
 
   servers
-}
-
-// Visits what each stored histogram says of each window that it overlaps, along with its server and
-// the window's index.
-fn scan(state: State, target: Target, windows: Windows, visit: fn(Str, Int, Evidence)) {
-  period = Period { from: windows[0].from, to: windows[windows.size - 1].to }
-  _ = state.scan(target.servers, period, (server, slot, histogram) => {
-    tally = histogram.tally(target.limit)
-    may_lose_edge = histogram.may_lose(target.limit)
-    first = windows.partition_point(window => window.to <= slot.start)
-    end = windows.partition_point(window => window.from < slot.end())
-    for at in first..end {
-      var piece = Evidence { may_lose_edge }
-      if windows[at].covers(slot) { piece.inside = tally } else { piece.borderline = tally }
-      visit(server, at, piece)
-    }
-  })
 }

@@ -1,6 +1,7 @@
 // What it means for an answer to be made from some stored rows. Only claims use this.
 import ./calendar { Period }
-import ./histogram { Edge, Histogram, Tally, known_over, known_within }
+import ./evidence { Evidence }
+import ./histogram { Tally, Edge, Histogram, Tally, known_over, known_within }
 import ./sample { Sample }
 import ./state { Row }
 
@@ -60,5 +61,37 @@ pub proof fn sample_gains_row(
     merges_one_more(after.inside, before.inside, inside(rows, period), row)
   } else {
     merges_one_more(after.borderline, before.borderline, borderline(rows, period), row)
+  }
+}
+
+pub spec fn overlapping(rows: [Row], period: Period) -> [Row] {
+  rows.filter(row => period.overlaps(row.slot))
+}
+
+pub spec fn is_evidence_of(evidence: Evidence, rows: [Row], period: Period, limit: Edge) -> Bool {
+  opaque
+  tallies(evidence.inside, inside(rows, period), limit)
+    and tallies(evidence.borderline, borderline(rows, period), limit)
+    and evidence.may_lose_edge
+      == (rows.count(row => histogram.is_at_risk(row.histogram, limit)) > 0)
+}
+
+pub spec fn tallies(tally: Tally, rows: [Row], limit: Edge) -> Bool {
+  tally.fast == total_within(rows, limit)
+    and tally.slow == total_over(rows, limit)
+    and tally.fast + tally.unsure + tally.slow == total_of(rows)
+}
+
+pub proof fn evidence_gains_row(
+  after: Evidence,
+  before: Evidence,
+  rows: [Row],
+  row: Row,
+  period: Period,
+  limit: Edge,
+) {
+  claim if is_evidence_of(before, rows, period, limit)
+      and after.gained(before, row.histogram, limit, period.covers(row.slot)) {
+    is_evidence_of(after, rows + [row], period, limit)
   }
 }

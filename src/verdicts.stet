@@ -52,7 +52,7 @@ fn show_verdicts(_: Anyone, request: Request, question: Question) -> Verdicts {
     Scope { targets, windows } = question.scope(state)
     var verdicts = List<VerdictView>()
     for (name, target) in targets {
-      for at, evidence in review.evidence_by_window(state, target, windows) {
+      for at, evidence in review.evidence_by_window(state, target, windows).by_window {
         Evidence { inside, borderline, may_lose_edge: _ } = evidence
         both = inside.plus(borderline)
         verdicts.push(VerdictView {
