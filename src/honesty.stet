@@ -11,7 +11,9 @@ import ./histogram {
 }
 import ./sample { Sample }
 
-spec fn count_within(durations: [Int], limit: Int) -> Int { durations.count(each => each <= limit) }
+pub spec fn count_within(durations: [Int], limit: Int) -> Int {
+  durations.count(each => each <= limit)
+}
 
 // Whether at least `percent` of the requests took no longer than the limit.
 pub spec fn is_met(durations: [Int], percent: Percent, limit: Int) -> Bool {

@@ -59,10 +59,14 @@ pub State is saved_state.Stored {
   }
 }
 
+pub spec fn State.initial() -> State { State {} }
+
 // Whether a change is one post or one fold, or else leaves the requests alone.
 pub spec fn State.follows(self, before: State) -> Bool {
   @has_requests_of(before)
-    or any key: SlotKey, posted: Histogram { @follows_post(before, key, posted) }
+    or any server: Text, slot: Slot, posted: Histogram {
+      @follows_post(before, server, slot, posted)
+    }
     or any server: Text, slot: Slot, into: Slot { @follows_fold(before, server, slot, into) }
 }
 
@@ -71,13 +75,20 @@ pub spec fn State.has_requests_of(self, before: State) -> Bool {
 }
 
 // A post adds to one histogram, and to the count of the server that it belongs to.
-pub spec fn State.follows_post(self, before: State, key: SlotKey, posted: Histogram) -> Bool {
+pub spec fn State.follows_post(
+  self,
+  before: State,
+  server: Str,
+  slot: Slot,
+  posted: Histogram,
+) -> Bool {
+  key = slot_key(server, slot)
   is_merge_of(@stored(key), before.stored(key), posted)
     and every other: SlotKey { other == key or @stored(other) == before.stored(other) }
-    and (@reported.row(key.0) is some(count)
-      and count == (before.reported.row(key.0) else 0) + posted.total)
+    and (@reported.row(server) is some(count)
+      and count == (before.reported.row(server) else 0) + posted.total)
     and every other: Text {
-      other == key.0 or @reported.row(other) == before.reported.row(other)
+      other == server or @reported.row(other) == before.reported.row(other)
     }
 }
 
@@ -103,7 +114,7 @@ pub spec fn State.stored(self, key: SlotKey) -> Histogram {
 }
 
 pub fn State.record(edit self, server: Str, minute: Slot, posted: Histogram) {
-  claim @follows_post(old self, slot_key(server, minute), posted)
+  claim @follows_post(old self, server, minute, posted)
 
   @add_histogram(server, minute, posted)
   @reported.put(server, (@reported.get(server) else 0) + posted.total)
