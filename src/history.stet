@@ -2,16 +2,24 @@
 // answers. None of this is built into the program.
 //
 // A new store is true of no requests, and each kind of change that `State.follows` allows keeps it
-// true.
+// true. The last two lemmas start from what `gather` and `evidence_by_window` claim.
 part proofs/history
 
 import ./calendar { Period, Slot }
-import ./histogram { Histogram }
-import ./honesty { count_within, is_true_of }
-import ./state { State, slot_key }
+import ./evidence { Evidence, Percent }
+import ./histogram { Edge, Histogram, no_lower_edge, no_upper_edge }
+import ./honesty { Truth, count_within, is_met, is_percentile, is_true_of }
+import ./names { Pattern, is_in_group }
+import ./rows {
+  borderline, inside, is_evidence_of, is_sample_of, total_of, total_over, total_within,
+}
+import ./sample { Sample }
+import ./state { Row, State, slot_key }
+
+pub type Nanoseconds = Int where it >= 0
 
 // A request as it really happened, and the slot that it's stored in now.
-pub data Served { server: Text, at: Moment, took: Int, slot: Slot }
+pub data Served { server: Text, at: Moment, took: Nanoseconds, slot: Slot }
 
 pub spec fn durations(log: [Served]) -> [Int] { log.map(served => served.took) }
 
@@ -102,4 +110,70 @@ pub proof fn other_changes_keep_the_requests(after: State, before: State, log: [
   prove every server: Text, slot: Slot { is_row_true(after, log, server, slot) } by {
     prove is_row_true(before, log, server, slot)
   }
+}
+
+// The durations of the requests that a question is really about.
+pub spec fn asked_about(log: [Served], group: [Pattern], period: Period) -> [Int] {
+  durations(log.filter(served => is_in_group(served.server, group) and period.has(served.at)))
+}
+
+pub proof fn gathered_bounds_are_true(
+  state: State,
+  log: [Served],
+  group: [Pattern],
+  period: Period,
+  rows: [Row],
+  sample: Sample,
+  percent: Percent,
+  value: Int,
+) {
+  require holds(state, log), state.finds(rows, group, period), is_sample_of(sample, rows, period)
+  claim sample.fewest_requests() <= asked_about(log, group, period).size <= sample.most_requests()
+  claim if is_percentile(asked_about(log, group, period), percent, value) {
+    sample.bounds(percent) is some(range)
+      and (range.above == no_lower_edge or range.above < value)
+      and (range.up_to == no_upper_edge or value <= range.up_to)
+  }
+
+  truth = truth_of(log, group, period)
+  rows_fit_truth(state, log, group, period, rows)
+  truth_is_what_was_asked(log, group, period)
+  prove truth.fits(sample)
+  if is_percentile(asked_about(log, group, period), percent, value) {
+    percentile_is_a_duration(
+      log.filter(each => is_in_group(each.server, group) and period.has(each.at)),
+      percent,
+      value,
+    )
+    same_percentile(truth.in_period(), asked_about(log, group, period), percent, value)
+    honesty.percentile_is_within_bounds(sample, truth, percent, value)
+  }
+}
+
+pub proof fn gathered_verdict_is_true(
+  state: State,
+  log: [Served],
+  group: [Pattern],
+  window: Period,
+  rows: [Row],
+  evidence: Evidence,
+  percent: Percent,
+  limit: Edge,
+) {
+  require holds(state, log),
+    state.finds(rows, group, window),
+    is_evidence_of(evidence, rows, window, limit)
+
+  spec asked = asked_about(log, group, window)
+  claim match evidence.verdict(percent) {
+    :met => asked.size > 0 and is_met(asked, percent, limit)
+    :missed => not is_met(asked, percent, limit)
+    :no_requests => asked.size == 0
+    :undecided => evidence.inside.unsure > 0 or evidence.borderline.total() > 0
+  }
+
+  truth = truth_of(log, group, window)
+  rows_fit_truth(state, log, group, window, rows)
+  truth_is_what_was_asked(log, group, window)
+  honesty.verdict_is_true(evidence, truth, percent, limit)
 }
