@@ -1,5 +1,7 @@
 // Counts of requests by how long they took. Buckets may overlap, so histograms with different edges
 // merge without anyone having to guess how a bucket's requests divide.
+part proofs/histogram
+
 import server/store
 
 // Durations are whole nanoseconds. A request may take longer than this, but no edge is higher.
@@ -53,7 +55,21 @@ pub spec fn known_over(buckets: [Bucket], limit: Int) -> Int {
 }
 
 pub spec fn count_in(buckets: [Bucket], range: Range) -> Int {
+  claim result >= 0
+
   buckets.sum(bucket => if bucket.range == range { bucket.count } else { 0 })
+}
+
+pub spec fn is_tidy(buckets: [Bucket]) -> Bool {
+  opaque
+  every bucket in buckets { bucket.count > 0 } and every later in 0..buckets.size {
+    every at in 0..later { buckets[at].range < buckets[later].range }
+  }
+}
+
+// Whether each request is in one of these ranges.
+pub spec fn uses_only(buckets: [Bucket], ranges: [Range]) -> Bool {
+  every range: Range { count_in(buckets, range) == 0 or ranges.has(range) }
 }
 
 pub fn Histogram.empty() -> Histogram { Histogram {} }
@@ -61,14 +77,27 @@ pub fn Histogram.empty() -> Histogram { Histogram {} }
 // `counts[i]` is the bucket that ends at `edges[i]`, and the last count is of all that's slower.
 pub fn Histogram.from_edges(edges: [Edge], counts: [Count]) -> Histogram {
   require counts.size == edges.size + 1, are_rising(edges)
-  claim result.total == counts.sum()
+  claim result.total == counts.sum() and is_tidy(result.buckets) and not result.may_be_widened
+  claim every range: Range {
+    (count_in(result.buckets, range) > 0)
+      == any at in 0..counts.size { counts[at] > 0 and is_range_at(range, edges, at) }
+  }
+
   claim every limit: Edge {
     known_within(result.buckets, limit) == posted_within(edges, counts, limit)
       and known_over(result.buckets, limit) == posted_over(edges, counts, limit)
   }
 
   var histogram = Histogram {}
-  for at, count in counts { histogram.add(Bucket { range: range_at(edges, at), count }) }
+  for at, count in counts {
+    invariant is_tidy(histogram.buckets)
+    invariant every range: Range {
+      (count_in(histogram.buckets, range) > 0)
+        == any done in 0..at { counts[done] > 0 and is_range_at(range, edges, done) }
+    }
+
+    histogram.add(Bucket { range: range_at(edges, at), count })
+  }
 
   histogram
 }
@@ -92,6 +121,11 @@ pub fn are_rising(edges: [Edge]) -> Bool {
   every at in 1..edges.size { edges[at - 1] < edges[at] }
 }
 
+pub spec fn is_range_at(range: Range, edges: [Edge], at: Int) -> Bool {
+  range.above == (edges.get(at - 1) else no_lower_edge)
+    and range.up_to == (edges.get(at) else no_upper_edge)
+}
+
 fn range_at(edges: [Edge], at: Int) -> Range {
   Range {
     above: if at == 0 { no_lower_edge } else { edges[at - 1] },
@@ -102,30 +136,62 @@ fn range_at(edges: [Edge], at: Int) -> Range {
 // Adds the other's requests to these. It's the only way for another module to change a histogram.
 pub fn Histogram.merge(edit self, other: Histogram) {
   claim is_merge_of(self, old self, other)
+  claim if is_tidy(old @buckets) {
+    is_tidy(@buckets) and widens_sparingly(self, old self, other)
+  }
 
   @add_all(other)
+  spec sum = self
   @limit_size()
+  proof limited_sum_is_a_merge(self, sum, old self, other)
+  proof no_more_buckets_than_ranges(sum.buckets)
 }
 
 // Whether `both` has the requests of the other two, each in the bucket that it was in. Only if
 // those are too many may it show less than they did, and it never shows more.
 pub spec fn is_merge_of(both: Histogram, first: Histogram, second: Histogram) -> Bool {
-  is_exact = shows_both(both.buckets, first.buckets, second.buckets)
-    and both.may_be_widened == (first.may_be_widened or second.may_be_widened)
   is_widened = first.buckets.size + second.buckets.size > max_buckets
     and both.may_be_widened
     and shows_no_more(both.buckets, first.buckets + second.buckets)
 
-  both.total == first.total + second.total and (is_exact or is_widened)
+  both.total == first.total + second.total and (is_exact_merge(both, first, second) or is_widened)
+}
+
+pub spec fn is_exact_merge(both: Histogram, first: Histogram, second: Histogram) -> Bool {
+  shows_both(both.buckets, first.buckets, second.buckets)
+    and both.may_be_widened == (first.may_be_widened or second.may_be_widened)
+}
+
+// A merge is exact unless there are over `max_buckets` different ranges, and it never loses what's
+// known about an edge that has one significant digit.
+pub spec fn widens_sparingly(both: Histogram, first: Histogram, second: Histogram) -> Bool {
+  agree_at_round_edges(both.buckets, first.buckets + second.buckets) and every ranges: List<Range> {
+    if ranges.size <= max_buckets
+        and uses_only(first.buckets, ranges)
+        and uses_only(second.buckets, ranges) {
+      is_exact_merge(both, first, second)
+    }
+  }
+}
+
+spec fn agree_at_round_edges(wide: [Bucket], narrow: [Bucket]) -> Bool {
+  every edge: Edge {
+    if is_one_digit(edge) {
+      known_within(wide, edge) == known_within(narrow, edge)
+        and known_over(wide, edge) == known_over(narrow, edge)
+    }
+  }
 }
 
 fn Histogram.add_all(edit self, other: Histogram) {
   claim @total == old @total + other.total
+  claim if is_tidy(old @buckets) { is_tidy(@buckets) }
   claim @buckets.size <= (old @buckets).size + other.buckets.size
   claim @may_be_widened == (old @may_be_widened or other.may_be_widened)
   claim shows_both(@buckets, old @buckets, other.buckets)
 
   for at, bucket in other.buckets {
+    invariant if is_tidy(old @buckets) { is_tidy(@buckets) }
     invariant @total == old @total + other.buckets[..at].sum(each => each.count)
 
     @add(bucket)
@@ -146,6 +212,7 @@ pub spec fn shows_both(merged: [Bucket], first: [Bucket], second: [Bucket]) -> B
 
 fn Histogram.add(edit self, bucket: Bucket) {
   claim @total == old @total + bucket.count
+  claim if is_tidy(old @buckets) { is_tidy(@buckets) }
   claim shows_both(@buckets, old @buckets, [bucket])
 
   if bucket.count == 0 { return }
@@ -166,7 +233,8 @@ pub const max_buckets = 20_000
 // always does it, as there are only 9,591 such ranges.
 fn Histogram.limit_size(edit self) {
   claim @total == old @total
-  claim shows_no_more(@buckets, old @buckets)
+  claim shows_no_more(@buckets, old @buckets) and agree_at_round_edges(@buckets, old @buckets)
+  claim if is_tidy(old @buckets) { is_tidy(@buckets) }
   claim if (old @buckets).size <= max_buckets { @buckets == old @buckets }
 
   if @buckets.size <= max_buckets { return }
@@ -183,13 +251,17 @@ pub spec fn shows_no_more(wide: [Bucket], narrow: [Bucket]) -> Bool {
   }
 }
 
-fn Histogram.widened(self, digits: Int) -> Histogram {
+type Digits = Int where 1 <= it <= 3
+
+fn Histogram.widened(self, digits: Digits) -> Histogram {
   claim result.total == @total and shows_no_more(result.buckets, @buckets)
+  claim is_tidy(result.buckets) and agree_at_round_edges(result.buckets, @buckets)
 
   var wide = Histogram { may_be_widened: true }
   for at, bucket in @buckets {
     invariant wide.total == @buckets[..at].sum(each => each.count)
     invariant shows_no_more(wide.buckets, @buckets[..at])
+    invariant is_tidy(wide.buckets) and agree_at_round_edges(wide.buckets, @buckets[..at])
 
     wide.add(Bucket { range: bucket.range.widened(digits), count: bucket.count })
   }
@@ -197,8 +269,16 @@ fn Histogram.widened(self, digits: Int) -> Histogram {
   wide
 }
 
-fn Range.widened(self, digits: Int) -> Range {
+fn Range.widened(self, digits: Digits) -> Range {
   claim result.above <= @above and @up_to <= result.up_to
+  claim every edge: Edge {
+    if is_one_digit(edge) {
+      (result.above >= edge) == (@above >= edge) and (result.up_to <= edge) == (@up_to <= edge)
+    }
+  } by {
+    rounding_stops_at(edge, @above, rounding_step(@above, digits))
+    rounding_stops_at(edge, @up_to, rounding_step(@up_to, digits))
+  }
 
   Range {
     above: @above - @above.floor_mod(rounding_step(@above, digits)),
@@ -211,11 +291,17 @@ fn Range.widened(self, digits: Int) -> Range {
 }
 
 // Returns the power of ten that leaves this many significant digits.
-fn rounding_step(edge: EdgeOrEnd, digits: Int) -> Int {
-  claim result >= 1
+fn rounding_step(edge: EdgeOrEnd, digits: Digits) -> Int {
+  claim is_power_of_ten(result) and 1 <= result <= max(edge, 1)
 
   var step = 1
-  while edge / step >= 10.pow(digits) { step *= 10 }
+  while edge / step >= 10.pow(digits) {
+    invariant is_power_of_ten(step) and 1 <= step <= max(edge, 1)
+
+    prove edge / step >= 10
+    step *= 10
+  }
+
   step
 }
 
