@@ -78,6 +78,7 @@ pub fn Histogram.empty() -> Histogram { Histogram {} }
 pub fn Histogram.from_edges(edges: [Edge], counts: [Count]) -> Histogram {
   require counts.size == edges.size + 1, are_rising(edges)
   claim result.total == counts.sum() and is_tidy(result.buckets) and not result.may_be_widened
+  claim result.buckets == posted_buckets(edges, counts, counts.size)
   claim every range: Range {
     (count_in(result.buckets, range) > 0)
       == any at in 0..counts.size { counts[at] > 0 and is_range_at(range, edges, at) }
@@ -90,7 +91,11 @@ pub fn Histogram.from_edges(edges: [Edge], counts: [Count]) -> Histogram {
 
   var histogram = Histogram {}
   for at, count in counts {
-    invariant is_tidy(histogram.buckets)
+    invariant is_tidy(histogram.buckets) and histogram.buckets == posted_buckets(edges, counts, at)
+    invariant every bucket in histogram.buckets {
+      bucket.range.above < (edges.get(at - 1) else no_upper_edge)
+    }
+
     invariant every range: Range {
       (count_in(histogram.buckets, range) > 0)
         == any done in 0..at { counts[done] > 0 and is_range_at(range, edges, done) }
@@ -119,6 +124,22 @@ pub spec fn posted_over(edges: [Edge], counts: [Count], limit: Int) -> Int {
 
 pub fn are_rising(edges: [Edge]) -> Bool {
   every at in 1..edges.size { edges[at - 1] < edges[at] }
+}
+
+// The first `n` buckets of a post, without the empty ones.
+pub spec fn posted_buckets(edges: [Edge], counts: [Count], n: Int) -> [Bucket] {
+  require counts.size == edges.size + 1, are_rising(edges), 0 <= n <= counts.size
+
+  if n == 0 { return [] }
+  earlier = posted_buckets(edges, counts, n - 1)
+  if counts[n - 1] == 0 { return earlier }
+  earlier + [Bucket { range: posted_range(edges, n - 1), count: counts[n - 1] }]
+}
+
+pub spec fn posted_range(edges: [Edge], at: Int) -> Range {
+  require are_rising(edges), 0 <= at <= edges.size
+
+  Range { above: edges.get(at - 1) else no_lower_edge, up_to: edges.get(at) else no_upper_edge }
 }
 
 pub spec fn is_range_at(range: Range, edges: [Edge], at: Int) -> Bool {
@@ -212,6 +233,10 @@ pub spec fn shows_both(merged: [Bucket], first: [Bucket], second: [Bucket]) -> B
 
 fn Histogram.add(edit self, bucket: Bucket) {
   claim @total == old @total + bucket.count
+  claim if bucket.count > 0 and every each in old @buckets { each.range < bucket.range } {
+    @buckets == old @buckets + [bucket]
+  }
+
   claim if is_tidy(old @buckets) { is_tidy(@buckets) }
   claim shows_both(@buckets, old @buckets, [bucket])
 
