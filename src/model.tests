@@ -1,69 +1,307 @@
-// Compares the server with a plain list of the requests' true times and durations.
+// Compares the server with a plain list of the requests' true times and durations. Each answer has
+// to be just what the model works out from the requests' buckets, and true of the requests
+// themselves. The model shares no code with the server.
+import json { Json }
 import server/scenarios { day, power_loss, start, wait }
-import ./scenes { get, post, set_target, with_server }
+import ./scenes { get, post_durations, set_target, with_server }
 
 with scenarios
 
-table Host | layout: Str | edges: [Int] {
-  web1     | "[2,4]"     | [2, 4]
-  web2     | "[0,3,4]"   | [0, 3, 4]
-  db       | "[1,5]"     | [1, 5]
+table Host | edges: [Int] {
+  db       | [1, 5]
+  web1     | [2, 4]
+  web10    | [0, 3, 4]
+}
+
+table Group  | patterns: [Str]        | hosts: [Host] {
+  everything | ["*"]                  | [:db, :web1, :web10]
+  web        | ["web*", "web1"]       | [:web1, :web10]
+  mixed      | ["web1", "db", "gone"] | [:db, :web1]
+}
+
+table Goal | percent: Int | limit: Int | group: Group {
+  fast     | 25           | 1          | :everything
+  median   | 50           | 3          | :mixed
+  most     | 75           | 3          | :web
+  slowest  | 100          | 5          | :web
+}
+
+const percents = [1, 50, 75, 100]
+
+table Per | seconds: Int {
+  minute  | 60
+  hour    | 3600
+  day     | 86_400
 }
 
 // Seconds from 2027-03-01T00:00:00Z, on both sides of where minutes, hours and days end.
 const instants = [-3601, -1, 0, 30, 60, 119, 3599, 3600, 3660, 86_399, 86_400, 86_430]
 const midnight = 1_803_859_200
 
+fn time_of(second: Int) -> Moment { Moment.from_seconds(midnight + second) }
+
+data Span { from: Int, to: Int }
+
+const all_days = Span { from: -86_400, to: 2 * 86_400 }
+
+fn Span.query(self) -> Text { "from={time_of(@from)}&to={time_of(@to)}" }
+
+fn Per.around(self, second: Int) -> Span {
+  from = second - second.floor_mod(@seconds)
+  Span { from, to: from + @seconds }
+}
+
+data Served { host: Host, second: Int, took: Int }
+data Model { served: List<Served> = [], days_on: Int = 0 }
+
+// Returns the slot that a request is stored in by now.
+fn Model.slot(self, second: Int) -> Span {
+  now = @days_on * 86_400 + 9 * 3600
+  if now >= Per.day.around(second).to + 60 * 86_400 { return Per.day.around(second) }
+  if now >= Per.hour.around(second).to + 2 * 86_400 { return Per.hour.around(second) }
+  Per.minute.around(second)
+}
+
+// These stand for the open ends.
+const open_below = -1
+const open_above = 99
+
+// What the server can know of a request that may be in a period.
+data Known { host: Host, above: Int, up_to: Int, is_borderline: Bool }
+
+fn Model.known(self, group: Group, span: Span) -> List<Known> {
+  @served.filter_map(request => {
+    slot = @slot(request.second)
+    if slot.to <= span.from or span.to <= slot.from or not group.hosts.has(request.host) {
+      return none
+    }
+
+    edges = request.host.edges
+    some(Known {
+      host: request.host,
+      above: edges.filter(edge => edge < request.took).max() else open_below,
+      up_to: edges.filter(edge => edge >= request.took).min() else open_above,
+      is_borderline: slot.from < span.from or span.to < slot.to,
+    })
+  })
+}
+
+fn nearest_rank(durations: [Int], percent: Int) -> Int? {
+  durations.sorted().get((durations.size * percent).ceil_div(100) - 1)
+}
+
+fn Model.true_percentile(self, group: Group, span: Span, percent: Int) -> Int? {
+  asked = @served.filter(it => group.hosts.has(it.host) and span.from <= it.second < span.to)
+  nearest_rank(asked.map(it => it.took), percent)
+}
+
+// Returns the percentile with each number of the borderline durations, taken from the front.
+fn with_any_of(inside: [Int], borderline: [Int], percent: Int) -> List<Int> {
+  List
+    .filled_by(borderline.size + 1, n => n)
+    .filter_map(n => nearest_rank(inside + borderline[..n], percent))
+}
+
+fn bounds(known: [Known], percent: Int) -> (Int, Int)? {
+  inside = known.filter(it => not it.is_borderline)
+  borderline = known.filter(it => it.is_borderline)
+  fastest_first = borderline.map(it => it.above).sorted()
+  slowest_first = borderline.map(it => it.up_to).sorted().reversed()
+  above = try with_any_of(inside.map(it => it.above), fastest_first, percent).min()
+  up_to = try with_any_of(inside.map(it => it.up_to), slowest_first, percent).max()
+  (above, up_to)
+}
+
+type Verdict = met | missed | undecided | no_requests
+
+fn verdict_on(known: [Known], goal: Goal) -> Verdict {
+  if known.all(it => it.is_borderline) {
+    return if known.is_empty() { :no_requests } else { :undecided }
+  }
+
+  (above, up_to) = bounds(known, goal.percent) else panic("there are requests")
+  if up_to <= goal.limit { :met } else if above >= goal.limit { :missed } else { :undecided }
+}
+
+data Count { at_least: Int, at_most: Int }
+
+fn count_of(known: [Known]) -> Count {
+  Count { at_least: known.count(it => not it.is_borderline), at_most: known.size }
+}
+
+fn names_of(known: [Known]) -> List<Text> {
+  Host.all.filter(host => known.any(it => it.host == host)).map(host => "{host.name}")
+}
+
+data Bounds { above_ms: Int?, up_to_ms: Int? }
+data Percentiles is Json { servers: List<Text>, requests: Count, percentiles: List<Bounds> }
+data Bucket { above_ms: Int?, up_to_ms: Int?, count: Size }
+data Merged is Json { buckets: List<Bucket>, borderline_buckets: List<Bucket> }
+
+fn closed(above: Int?, up_to: Int?) -> (Int, Int) { (above else open_below, up_to else open_above) }
+
+fn Model.check_group(self, group: Group, span: Span) {
+  query = "{span.query()}&server={group.patterns.join("&server=")}"
+  known = @known(group, span)
+  merged = json.decode<Merged>(get("/histogram?{query}").body)
+  for is_borderline in [false, true] {
+    buckets = if is_borderline { merged.borderline_buckets } else { merged.buckets }
+    expect buckets.flat_map(it => List.filled(it.count, closed(it.above_ms, it.up_to_ms)))
+      == known
+        .filter(it => it.is_borderline == is_borderline)
+        .map(it => (it.above, it.up_to))
+        .sorted()
+  }
+
+  asked = percents.map(percent => "&p={percent}").join("")
+  reply = json.decode<Percentiles>(get("/percentiles?{query}{asked}").body)
+  expect reply.servers == names_of(known) and reply.requests == count_of(known)
+  given = reply.percentiles.map(it => closed(it.above_ms, it.up_to_ms))
+  expect given == percents.filter_map(percent => bounds(known, percent))
+  for at, percent in percents {
+    truth = @true_percentile(group, span, percent) else continue
+    expect given[at].0 < truth <= given[at].1
+  }
+}
+
+// Returns the query for verdicts on the span, and the windows that they're about.
+fn windows_of(span: Span, per: Per?) -> (Text, List<Span>) {
+  unit = per else return (span.query(), [span])
+  var windows = List<Span>()
+  for from in unit.around(span.from).from..span.to by unit.seconds {
+    windows.push(Span { from: max(from, span.from), to: min(from + unit.seconds, span.to) })
+  }
+
+  ("{span.query()}&per={unit.name}", windows)
+}
+
+data Judged {
+  target: Goal,
+  from: Moment,
+  to: Moment,
+  verdict: Verdict,
+  requests: Count,
+  within_limit: Count,
+}
+
+data Verdicts is Json { verdicts: List<Judged> }
+
+fn Model.check_verdicts(self, query: Str, windows: [Span]) {
+  given = json.decode<Verdicts>(get("/verdicts?{query}").body).verdicts
+  expect given.size == Goal.all.size * windows.size
+  for at, judged in given {
+    (goal, window) = (Goal.all[at / windows.size], windows[at % windows.size])
+    known = @known(goal.group, window)
+    expect judged == Judged {
+      target: goal,
+      from: time_of(window.from),
+      to: time_of(window.to),
+      verdict: verdict_on(known, goal),
+      requests: count_of(known),
+      within_limit: Count {
+        at_least: known.count(it => not it.is_borderline and it.up_to <= goal.limit),
+        at_most: known.count(it => it.above < goal.limit),
+      },
+    }
+
+    truth: Verdict = match @true_percentile(goal.group, window, goal.percent) {
+      some(took) => if took <= goal.limit { :met } else { :missed }
+      none => :no_requests
+    }
+
+    expect judged.verdict == :undecided or judged.verdict == truth
+  }
+}
+
+data Edge {
+  edge_ms: Int,
+  settles: Int = 0,
+  may_settle: Int = 0,
+  targets: List<Goal> = [],
+  servers: List<Text> = [],
+}
+
+data Advice is Json { undecided: Int, edges: List<Edge> }
+
+fn Known.straddles(self, limit: Int) -> Bool { @above < limit < @up_to }
+
+fn could_be_decided(known: [Known], goal: Goal) -> Bool {
+  limit = goal.limit
+  if_fast = known.map(it => if it.straddles(limit) { Known { ..it, up_to: limit } } else { it })
+  if_slow = known.map(it => if it.straddles(limit) { Known { ..it, above: limit } } else { it })
+  verdict_on(if_fast, goal) != :undecided or verdict_on(if_slow, goal) != :undecided
+}
+
+fn Model.advice(self, windows: [Span]) -> Advice {
+  var advice = Advice { undecided: 0, edges: [] }
+  for limit in 0..=6 {
+    var edge = Edge { edge_ms: limit }, straddling = List<Known>()
+    for goal in Goal.all.filter(goal => goal.limit == limit) {
+      for window in windows {
+        known = @known(goal.group, window)
+        if verdict_on(known, goal) != :undecided { continue }
+        advice.undecided += 1
+        if not could_be_decided(known, goal) { continue }
+        if known.any(it => it.is_borderline) { edge.may_settle += 1 } else { edge.settles += 1 }
+        edge.targets.push_unique(goal)
+        straddling.extend(known.filter(it => it.straddles(limit)))
+      }
+    }
+
+    edge.servers = names_of(straddling)
+    if not edge.targets.is_empty() { advice.edges.push(edge) }
+  }
+
+  advice.edges.sort_with((a, b) => (a.settles, a.may_settle) > (b.settles, b.may_settle))
+  advice
+}
+
+// Asks every kind of question about the span.
+fn Model.check(self, span: Span) {
+  for group in Group.all { @check_group(group, span) }
+
+  // A verdict on each minute of several days would make the test slow.
+  units = Per.all.filter(per => span.to - span.from <= 125 * per.seconds)
+  for per in units.map(unit => some(unit)) + [none] {
+    (query, windows) = windows_of(span, per)
+    @check_verdicts(query, windows)
+    expect json.decode<Advice>(get("/advice?{query}").body) == @advice(windows)
+  }
+}
+
 type Instant = Int where 0 <= it < instants.size
 type Took = Int where 0 <= it <= 6
 type Action = serve(Host, Instant, Took, Took) | wait_days | wait_months | crash
 type Actions = List<Action> where it.size <= 12
 
-data Served { second: Int, took: Int }
-
-fn time_of(second: Int) -> Moment { Moment.from_seconds(midnight + second) }
-
-fn post_served(host: Host, second: Int, durations: [Int]) {
-  var counts = List.filled(host.edges.size + 1, 0)
-  for took in durations { counts[host.edges.count(edge => edge < took)] += 1 }
-  minute = time_of(second - second.floor_mod(60))
-  expect post(host.name, "{minute}", host.layout, "{counts}").status() == 201
-}
-
-// Returns the first second and the length of the slot that holds a request, this many days on.
-fn stored_slot(second: Int, days_on: Int) -> (Int, Int) {
-  now = days_on * 86_400 + 9 * 3600
-  hour_start = second - second.floor_mod(3600)
-  day_start = second - second.floor_mod(86_400)
-  if now >= day_start + 61 * 86_400 { return (day_start, 86_400) }
-  if now >= hour_start + 3600 + 2 * 86_400 { return (hour_start, 3600) }
-  (second - second.floor_mod(60), 60)
-}
-
-fn check_period(served: [Served], from: Int, to: Int, days_on: Int) {
-  period = "from={time_of(from)}&to={time_of(to)}"
-  reply = get("/percentiles?{period}&server=web*&p=75")
-  slots = served.map(request => stored_slot(request.second, days_on))
-  expect reply.int_at("requests.at_least")
-    == slots.count(((start, length)) => from <= start and start + length <= to)
-  expect reply.int_at("requests.at_most")
-    == slots.count(((start, length)) => start < to and from < start + length)
-
-  judged = get("/verdicts?{period}")
-  expect judged.json_at("verdicts.0.requests") == reply.json_at("requests")
-  verdict = judged.text_at("verdicts.0.verdict")
-  durations =
-    served.filter(request => from <= request.second < to).map(request => request.took).sorted()
-  truth = durations.get((durations.size * 3).ceil_div(4) - 1) else {
-    expect verdict == "undecided" or verdict == "no_requests"
-    return
+// Sets the targets on a new server.
+fn Model.begin() -> Model {
+  for goal in Goal.all {
+    servers = json.encode(goal.group.patterns)
+    expect set_target(goal.name, "{goal.percent}", "{goal.limit}", servers).status() == 201
   }
 
-  above = reply.json_at("percentiles.0.above_ms")
-  up_to = reply.json_at("percentiles.0.up_to_ms")
-  expect above == "null" or (above.to_int() is some(edge) and edge < truth)
-  expect up_to == "null" or (up_to.to_int() is some(edge) and truth <= edge)
-  expect verdict == "undecided" or verdict == if truth <= 3 { "met" } else { "missed" }
+  Model {}
+}
+
+fn Model.act(edit self, action: Action) {
+  match action {
+    :serve(host, instant, first, other) => {
+      second = instants[instant]
+      minute = time_of(Per.minute.around(second).from)
+      post_durations(host.name, "{minute}", host.edges, [first, other])
+      for took in [first, other] { @served.push(Served { host, second, took }) }
+    }
+    :wait_days | :wait_months => {
+      days = if action == :wait_days { 2 } else { 60 }
+      wait(days * day)
+      @days_on += days
+    }
+    :crash => {
+      power_loss()
+      start([])
+    }
+  }
 }
 
 test "the answers fit the true requests, through folds and crashes" (
@@ -72,33 +310,41 @@ test "the answers fit the true requests, through folds and crashes" (
   b: Instant,
 ) {
   with_server(() => {
-    _ = set_target("web", "75", "3", `["web*"]`)
-    var served = List<Served>(), days_on = 0
+    var model = Model.begin()
     for action in actions {
-      match action {
-        :serve(host, instant, first, second) => {
-          post_served(host, instants[instant], [first, second])
-          if host != :db {
-            for took in [first, second] { served.push(Served { second: instants[instant], took }) }
-          }
-        }
-        :wait_days | :wait_months => {
-          days = if action == :wait_days { 2 } else { 60 }
-          wait(days * day)
-          days_on += days
-        }
-        :crash => {
-          power_loss()
-          start([])
-        }
-      }
-
+      model.act(action)
       wait(2m)  // for the folds that are due
       if a != b {
-        check_period(served, instants[min(a, b)], instants[max(a, b)], days_on)
+        model.check(Span { from: instants[min(a, b)], to: instants[max(a, b)] })
       }
 
-      check_period(served, -86_400, 2 * 86_400, days_on)
+      model.check(all_days)
+    }
+  })
+}
+
+// A plain run gives the test above only a few short lists, so this one leaves nothing to chance.
+test "the answers fit for every period, at each stage of folding" {
+  set_time_limit(120s)
+
+  // The rows are minutes, then minutes and hours, then hours and days, and then days.
+  waits = each<[Action]>([], [:wait_days], [:wait_months], [:wait_months, :wait_days])
+  with_server(() => {
+    var model = Model.begin()
+    for at in 0..instants.size {
+      for n, host in Host.all {
+        if (at + n) % 3 != 0 {
+          model.act(:serve(host, at, (at * 3 + n) % 7, (at * at + 2 * n) % 7))
+        }
+      }
+    }
+
+    for action in waits { model.act(action) }
+    model.act(:crash)
+    wait(2m)
+    model.check(all_days)
+    for at, from in instants {
+      for to in instants[at + 1..] { model.check(Span { from, to }) }
     }
   })
 }
