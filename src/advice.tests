@@ -93,3 +93,30 @@ test "a widened histogram that doesn't straddle the limit takes nothing from the
     expect promised() == (1, 0) and verdict_with_edge() == "missed"
   })
 }
+
+type Small = Int where 0 <= it <= 6
+type FewSmall = List<Small> where it.size <= 5
+type SmallMinutes = List<(FewSmall, FewSmall)> where it.size <= 4
+type WholePercent = Int where 1 <= it <= 100
+
+test "with the advised edge, the verdict is the true one" (
+  posts: SmallMinutes,
+  percent: WholePercent,
+  limit: Small,
+) {
+  durations = posts.flat_map(it => it.1).sorted()
+  truth = durations.get((durations.size * percent).ceil_div(100) - 1) else return
+  minutes = posts.map(((edges, took)) => Minute {
+    edges: Set.of(edges).keys().filter(edge => edge != limit).sorted().map(edge => Int(edge)),
+    durations: took.map(each => Int(each)),
+  })
+
+  with_server(() => {
+    post_both_ways(minutes, "{percent}", limit)
+    for is_folded in [false, true] {
+      if is_folded { fold_and_restart() }
+      if verdicts("{that_hour}&target=without") == "undecided" { expect promised() == (1, 0) }
+      expect verdict_with_edge() == if truth <= limit { "met" } else { "missed" }
+    }
+  })
+}

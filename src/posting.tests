@@ -1,6 +1,8 @@
 // Retries under an idempotency key.
 import tasks
-import server/scenarios { Reply, anonymous, day, kill, power_loss, send_sigterm, start, wait }
+import server/scenarios {
+  Reply, anonymous, becomes_true, day, kill, power_loss, send_sigterm, start, wait,
+}
 import ./scenes { eight, get, histogram_json, with_server }
 
 with scenarios
@@ -85,6 +87,21 @@ test "a refused post doesn't use up its key, and another can't reuse one that's 
     expect_accepted(post_under_key(eight))
     reused = post_under_key(eight, "[1,1]")
     expect reused.status() == 409 and reused.text_at("error") == "key_reused"
+    expect_counted(7)
+  })
+}
+
+test "whatever fails as a late post is saved and folded, its retry is counted once" {
+  minute = "2020-01-01T00:00:00Z"
+  with_server(() => {
+    simulate(() => {
+      _ = post_under_key(minute)
+      wait(200ms)
+    })
+
+    expect_accepted(post_under_key(minute))
+    expect becomes_true(5m, () => is_folded(minute, "2020-01-01T01:00:00Z"))
+    restart(:power_cut)
     expect_counted(7)
   })
 }

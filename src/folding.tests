@@ -1,0 +1,88 @@
+// Questions and posts that arrive while a fold is under way.
+import tasks
+import server/scenarios { day, move_clock, set_disk_fault, wait }
+import ./scenes { between, get, post, requests_between, set_target, with_server }
+
+with scenarios
+
+// Posts 4 requests for each of these minutes after 08:00, which are due to fold in 2 days.
+fn post_minutes(minutes: Int) {
+  _ = set_target("all", "50", "15")
+  for n in 0..minutes {
+    expect post("s{n % 2}", "2027-03-01T08:{n.zero_pad(2)}:00Z", "[10,{20 + n}]", "[1,2,1]")
+        .status()
+      == 201
+  }
+}
+
+// The answers that a fold mustn't change, as they're about whole hours.
+fn answers() -> List<Text> {
+  hours = between("07:00:00", "10:00:00")
+  [
+    "/servers",
+    "/histogram?{hours}&server=*",
+    "/percentiles?{hours}&server=*&p=50&p=99",
+    "/verdicts?{hours}&per=hour",
+    "/advice?{hours}&per=hour",
+  ].map(path => {
+    reply = get(path)
+    expect reply.status() == 200
+    reply.body
+  })
+}
+
+fn unfolded_requests() -> Int { requests_between("08:00:00", "08:59:00").0 }
+
+test "the answers stay the same while an hour is part folded" {
+  with_server(() => {
+    post_minutes(40)
+    expected = answers()
+    set_disk_fault(:slow(200ms))
+    move_clock(2 * day)
+
+    var stages = List<Int>()
+    for _ in 0..1000 {
+      expect answers() == expected
+      (at_least, at_most) = requests_between("08:00:00", "08:59:00")
+      expect at_most == 160
+      stages.push_unique(at_least)
+      if at_least == 0 { break }
+      wait(100ms)
+    }
+
+    // Some of those questions did come between the first minute's fold and the last's.
+    expect stages.size > 2 and stages.last() == 0
+  })
+}
+
+fn counts_until_folded() -> List<(Int, Int)> {
+  var counts = List<(Int, Int)>()
+  while unfolded_requests() > 0 {
+    expect counts.size < 100
+    counts.push(requests_between("08:00:00", "09:00:00"))
+    wait(200ms)
+  }
+
+  counts
+}
+
+test "a question, a late post and a fold at the same time each count every request once" {
+  with_server(() => {
+    post_minutes(4)
+    set_disk_fault(:slow(200ms))
+    (counted, _) = simulate(only: [], () => {
+      move_clock(2 * day)
+      tasks.all(
+        () => counts_until_folded(),
+        () => {
+          expect post("s0", "2027-03-01T08:00:00Z", "[]", "[100]").status() == 201
+        },
+      )
+    })
+
+    expect counted.size > 1
+    expect counted.all(count => count == (16, 16) or count == (116, 116)) and counted.is_sorted()
+    wait(10s)
+    expect unfolded_requests() == 0 and requests_between("08:00:00", "09:00:00") == (116, 116)
+  })
+}
