@@ -69,7 +69,6 @@ pub fn Period.covers(self, slot: Slot) -> Bool {
     if slot.has(moment) { @has(moment) }
   }
 
-  prove slot.has(slot.start) and slot.has(slot.end() - 1us)
   @from <= slot.start and slot.end() <= @to
 }
 
@@ -89,7 +88,6 @@ pub type Windows = List<Period>
 pub fn whole(windows: Windows) -> Period {
   claim every window in windows { result.from <= window.from and window.to <= result.to }
 
-  proof windows_are_in_order(windows)
   Period { from: windows[0].from, to: windows[windows.size - 1].to }
 }
 
@@ -142,7 +140,6 @@ pub fn Period.split(self, grain: Grain, max_parts: Int) -> Windows? {
         and (from == @to or from == from.round_down(grain.length))
     }
 
-    invariant every at in 1..parts.size { parts[at - 1].to == parts[at].from }
     invariant every part in parts { part.slot_count(grain) == 1 }
 
     if parts.size >= max_parts { return none }

@@ -212,7 +212,6 @@ fn Histogram.add_all(edit self, other: Histogram) {
   claim shows_both(@buckets, old @buckets, other.buckets)
 
   for at, bucket in other.buckets {
-    invariant if is_tidy(old @buckets) { is_tidy(@buckets) }
     invariant @total == old @total + other.buckets[..at].sum(each => each.count)
 
     @add(bucket)
@@ -320,12 +319,7 @@ fn rounding_step(edge: EdgeOrEnd, digits: Digits) -> Int {
   claim is_power_of_ten(result) and 1 <= result <= max(edge, 1)
 
   var step = 1
-  while edge / step >= 10.pow(digits) {
-    invariant is_power_of_ten(step) and 1 <= step <= max(edge, 1)
-
-    prove edge / step >= 10
-    step *= 10
-  }
+  while edge / step >= 10.pow(digits) { step *= 10 }
 
   step
 }
@@ -356,11 +350,7 @@ fn is_round(edge: Edge) -> Bool {
   claim result == is_one_digit(edge)
 
   var digits = Int(edge)
-  while digits >= 10 and digits % 10 == 0 {
-    invariant digits >= 0 and is_one_digit(digits) == is_one_digit(edge)
-
-    digits /= 10
-  }
+  while digits >= 10 and digits % 10 == 0 { digits /= 10 }
 
   digits < 10
 }

@@ -106,10 +106,6 @@ pub proof fn fold_keeps_the_requests(
 pub proof fn other_changes_keep_the_requests(after: State, before: State, log: [Served]) {
   require holds(before, log), after.has_requests_of(before)
   claim holds(after, log)
-
-  prove every server: Text, slot: Slot { is_row_true(after, log, server, slot) } by {
-    prove is_row_true(before, log, server, slot)
-  }
 }
 
 // The durations of the requests that a question is really about.
@@ -145,7 +141,6 @@ pub proof fn gathered_bounds_are_true(
       percent,
       value,
     )
-    same_percentile(truth.in_period(), asked_about(log, group, period), percent, value)
     honesty.percentile_is_within_bounds(sample, truth, percent, value)
   }
 }

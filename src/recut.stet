@@ -84,7 +84,6 @@ pub proof fn posted_histogram_is_recut(recut: Post, plain: Post, at: Int, edge: 
   with_edge = Histogram.from_edges(recut.edges, recut.counts)
   without = Histogram.from_edges(plain.edges, plain.counts)
   honesty.edge_leaves_none_unsure(recut.edges, recut.counts, at)
-  prove unsure(with_edge, edge) == 0
   divided_counts_add_up(recut, plain, at, edge)
   prove every range: Range {
     if count_in(with_edge.buckets, range) > 0 {
@@ -106,10 +105,8 @@ pub proof fn posted_histogram_is_recut(recut: Post, plain: Post, at: Int, edge: 
   prove is_exact_if_it_fits(with_edge, without, edge)
   if plain.counts[at] == 0 {
     empty_bucket_divides_into_none(recut, plain, at, edge, plain.counts.size)
-    prove with_edge == without
   } else {
     whole = posted_range(plain.edges, at)
-    prove is_range_at(whole, plain.edges, at) and whole.above < edge < whole.up_to
     prove 0 < count_in(without.buckets, whole) <= unsure(without, edge)
   }
 }
@@ -144,7 +141,6 @@ pub proof fn merged_histogram_is_recut(
 
   recut = merged(recut_a, recut_b)
   plain = merged(a, b)
-  unsure_adds_up(plain, a, b, edge)
   unsure_adds_up(recut, recut_a, recut_b, edge)
   merge_fits(recut, recut_a, recut_b, plain, a, b, edge)
 }
@@ -164,6 +160,8 @@ pub proof fn advised_edge_settles(
 
   if before.may_lose_edge { return }
   recut_rows_are_sure(recut, rows, window, limit)
+
+  // With none unsure and none borderline, the worst case is also the best.
   honesty.advice_is_true(before, after, percent)
 }
 

@@ -65,20 +65,6 @@ fn add_evidence(
   may_lose_edge = histogram.may_lose(limit)
   (first, end) = overlapped(windows, slot)
   for at in first..end {
-    invariant by_window.size == (old by_window).size
-    invariant every other in 0..by_window.size {
-      if first <= other < at and other < windows.size {
-        by_window[other].gained(
-          (old by_window)[other],
-          histogram,
-          limit,
-          windows[other].covers(slot),
-        )
-      } else {
-        by_window[other] == (old by_window)[other]
-      }
-    }
-
     edit sum = by_window[at]
     edit part = if windows[at].covers(slot) { sum.inside } else { sum.borderline }
     part = part.plus(tally)

@@ -57,6 +57,8 @@ pub proof fn sample_gains_row(
   }
 
   if not after.gained(before, row.histogram, period.covers(row.slot)) { return }
+
+  // The row joins one part, and the other stays as it was.
   if period.covers(row.slot) {
     merges_one_more(after.inside, before.inside, inside(rows, period), row)
   } else {

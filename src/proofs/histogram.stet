@@ -5,7 +5,6 @@ proof fn no_more_buckets_than_ranges(buckets: [Bucket]) {
   claim every ranges: List<Range> {
     if is_tidy(buckets) and uses_only(buckets, ranges) { buckets.size <= ranges.size }
   } by {
-    prove every bucket in buckets { count_in(buckets, bucket.range) >= bucket.count }
     pigeonhole(buckets, bucket => bucket.range, ranges)
   }
 }
@@ -20,7 +19,6 @@ proof fn round_edge_is_a_multiple(edge: Int, step: Int) {
 
   if step == 1 { return }
   round_edge_is_a_multiple(edge / 10, step / 10)
-  prove edge == (edge / 10) / (step / 10) * step
 }
 
 proof fn rounding_stops_at(edge: Edge, rounded: EdgeOrEnd, step: Int) {

@@ -27,12 +27,6 @@ proof fn row_after_post(
       earlier,
       durations(added),
     )
-    prove stored_in(added, name, slot) == added
-    prove durations(stored_in(log + added, name, slot)) == earlier + durations(added)
-  } else {
-    prove key != slot_key(server, minute)
-    prove stored_in(added, name, slot).size == 0
-    prove stored_in(log + added, name, slot) == stored_in(log, name, slot)
   }
 }
 
@@ -129,7 +123,6 @@ proof fn row_after_fold(
   } else if name == server and other == slot {
     prove stored_in(moved(log, server, slot, into), server, slot).size == 0
   } else {
-    prove key != slot_key(server, slot) and key != slot_key(server, into)
     other_requests_stay(log, server, slot, into, name, other)
   }
 }
@@ -166,11 +159,6 @@ proof fn count_chosen(log: [Served], is_chosen: fn(Served) -> Bool, limit: Int) 
   rest = log[..log.size - 1]
   count_chosen(rest, is_chosen, limit)
   prove log == rest + [last]
-}
-
-proof fn same_percentile(a: [Int], b: [Int], percent: Percent, value: Int) {
-  require are_alike(a, b), Int.min_value() < value <= Int.max_value()
-  claim is_percentile(a, percent, value) == is_percentile(b, percent, value)
 }
 
 proof fn percentile_is_a_duration(log: [Served], percent: Percent, value: Int) {
@@ -248,8 +236,6 @@ proof fn rows_are_true(state: State, log: [Served], rows: [Row]) {
   rows_are_true(state, log, rest)
   last_row_is_new(state, rest, last)
   prove is_row_true(state, log, last.server, last.slot)
-  in_last = chosen(log, each => each.server == last.server and each.slot == last.slot)
-  prove is_true_of(last.histogram, in_last)
   chosen_in_two(
     log,
     each => each.is_in(rows),
@@ -270,12 +256,7 @@ proof fn last_row_is_new(state: State, rest: [Row], last: Row) {
       and not (each.is_in(rest) and is_in_last)
   }
 
-  prove state.has_row(last) and rest.count_of(last) == 0
-  prove every row in rest { row.server != last.server or row.slot != last.slot } by {
-    prove rest.count_of(row) > 0
-    prove (rest + [last]).count_of(row) > 0
-    prove state.has_row(row)
-  }
+  prove every row in rest { row.server != last.server or row.slot != last.slot }
 }
 
 proof fn request_is_found(
@@ -290,10 +271,6 @@ proof fn request_is_found(
   claim served.is_in(inside(rows, period)) == served.is_found(group, period, true)
   claim served.is_in(borderline(rows, period)) == served.is_found(group, period, false)
 
-  prove is_row_true(state, log, served.server, served.slot)
-  prove stored_in(log, served.server, served.slot).size > 0
-  prove log.count(each => each.server == served.server) > 0
-
   own = Row {
     server: served.server,
     slot: served.slot,
@@ -305,11 +282,8 @@ proof fn request_is_found(
     (row.server == served.server and row.slot == served.slot) == (row == own)
   } by {
     prove rows.count_of(row) > 0
-    prove state.has_row(row)
   }
 
-  prove (rows.count_of(own) > 0)
-    == (is_in_group(served.server, group) and period.overlaps(served.slot))
   prove served.is_in(rows) == (rows.count_of(own) > 0)
   parts_of_rows(rows, period, served)
 }

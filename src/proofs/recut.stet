@@ -6,16 +6,8 @@ proof fn divided_counts_add_up(recut: Post, plain: Post, at: Int, edge: Edge) {
   claim recut.counts.sum() == plain.counts.sum()
 
   prove recut.counts[..at] == plain.counts[..at]
-  prove every i in at + 1..plain.counts.size { recut.counts[i + 1] == plain.counts[i] } by {
-    prove recut.edges[i] == plain.edges[i - 1]
-  }
 
   prove recut.counts[at + 2..] == plain.counts[at + 1..]
-  prove recut.counts.sum()
-    == recut.counts[..at].sum()
-      + recut.counts[at]
-      + recut.counts[at + 1]
-      + recut.counts[at + 2..].sum()
   prove plain.counts.sum()
     == plain.counts[..at].sum() + plain.counts[at] + plain.counts[at + 1..].sum()
 }
@@ -50,15 +42,6 @@ proof fn empty_bucket_divides_into_none(recut: Post, plain: Post, at: Int, edge:
 
   if n == 0 { return }
   empty_bucket_divides_into_none(recut, plain, at, edge, n - 1)
-  if n <= at {
-    prove posted_range(recut.edges, n - 1) == posted_range(plain.edges, n - 1)
-  } else if n == at + 1 {
-    prove posted_buckets(recut.edges, recut.counts, n)
-      == posted_buckets(recut.edges, recut.counts, at)
-  } else {
-    prove recut.edges[n - 1] == plain.edges[n - 2] and recut.counts[n] == plain.counts[n - 1]
-    prove posted_range(recut.edges, n) == posted_range(plain.edges, n - 1)
-  }
 }
 
 proof fn unsure_adds_up(both: Histogram, a: Histogram, b: Histogram, edge: Edge) {
@@ -84,16 +67,10 @@ proof fn merge_fits(
     widens_sparingly(recut, recut_a, recut_b)
   claim is_exact_if_it_fits(recut, plain, edge)
 
-  unsure_adds_up(recut, recut_a, recut_b, edge)
   prove every ranges: List<Range> {
     if ranges.size <= max_buckets and not plain.may_be_widened and has_pieces(ranges, plain, edge) {
       not recut.may_be_widened and uses_only(recut.buckets, ranges) and unsure(recut, edge) == 0
     }
-  } by {
-    prove is_exact_merge(plain, a, b)
-    prove has_pieces(ranges, a, edge) and has_pieces(ranges, b, edge)
-    prove uses_only(recut_a.buckets, ranges) and uses_only(recut_b.buckets, ranges)
-    prove is_exact_merge(recut, recut_a, recut_b)
   }
 }
 
@@ -101,15 +78,10 @@ proof fn safe_edge_is_kept(recut: Histogram, plain: Histogram, edge: Edge) {
   require is_recut(recut, plain, edge), not is_at_risk(plain, edge)
   claim recut.total == plain.total and unsure(recut, edge) == 0
 
-  if straddling(plain.buckets, edge) == 0 {
-    prove unsure(plain, edge) == 0
-  } else if not is_one_digit(edge) {
+  if straddling(plain.buckets, edge) > 0 and not is_one_digit(edge) {
     cut = plain.buckets.filter(bucket => bucket.range.above < edge < bucket.range.up_to)
     ranges: List<Range> = plain.buckets.map(bucket => lower_piece(bucket.range, edge))
       + cut.map(bucket => upper_piece(bucket.range, edge))
-    prove every bucket in plain.buckets {
-      ranges.has(lower_piece(bucket.range, edge)) and ranges.has(upper_piece(bucket.range, edge))
-    }
 
     pieces_fit(recut, plain, edge, ranges)
   }
@@ -124,8 +96,6 @@ proof fn pieces_fit(recut: Histogram, plain: Histogram, edge: Edge, ranges: List
   }
 
   claim unsure(recut, edge) == 0
-
-  prove has_pieces(ranges, plain, edge)
 }
 
 proof fn recut_rows_are_sure(recut: [Row], rows: [Row], window: Period, edge: Edge) {

@@ -61,16 +61,4 @@ proof fn finds_each_window(
   claim if state.finds(rows, group, period) {
     every window in windows { state.finds(overlapping(rows, window), group, window) }
   }
-
-  if not state.finds(rows, group, period) { return }
-  prove every window in windows { state.finds(overlapping(rows, window), group, window) } by {
-    overlapping_counts(rows, window)
-  }
-}
-
-proof fn overlapping_counts(rows: [Row], window: Period) {
-  claim every row: Row {
-    overlapping(rows, window).count_of(row)
-      == if window.overlaps(row.slot) { rows.count_of(row) } else { 0 }
-  }
 }
