@@ -1,3 +1,5 @@
+import ./advice
+
 // Returns whether the rules let 3 requests be stored, when this many were reported.
 fn may_store_three(reported: Count) -> Bool {
   var after = State {}, tx = saved_state.fake_tx("", Moment.epoch())
@@ -34,4 +36,20 @@ test "the store gives just the rows between two keys" (
   for each in stored + [first, end] { state.histograms.put(each.key(), Histogram.empty()) }
   expect state.between(first.key(), end.key()).keys()
     == state.histograms.all().keys().filter(key => first.key() <= key and key < end.key())
+}
+
+test "advice names a server whose hour is folded, when another's minute isn't yet" {
+  var state = State {}
+  minute = Slot.containing(:minute, Moment.epoch() + 1m)
+  for server in ["a", "b"] {
+    state.record(server, minute, Histogram.from_edges([10, 30], [0, 1, 0]))
+  }
+
+  state.fold(slot_key("a", minute))
+
+  target = Target { percentile: 50, limit: 20, servers: ["*"] }
+  windows = Period { from: Moment.epoch(), to: minute.end() }.split(:minute, 2)
+    else panic("it has two minutes")
+  advised = advice.advise(state, [("median", target)], windows).suggestions[0]
+  expect advised.may_settle == 1 and advised.servers.keys() == ["a", "b"]
 }
