@@ -6,7 +6,8 @@ SPEC.md is silent on these, so each has the answer that the program gives today.
 - **Which percentile?** The nearest rank: the shortest duration that at least that share of the requests didn't exceed. Nothing is interpolated.
 - **Which side of an edge?** A request that takes exactly as long as an edge is in the bucket below it, as with Prometheus's `le`.
 - **What if a period takes in only part of a stored minute, hour or day?** Any of its requests may be in the period or not, and the answers allow for both. The period is never moved to fit.
-- **When does an edge "settle" a verdict?** When the verdict would have been met or missed with that edge, wherever the requests fell around it.
+- **When does an edge "settle" a verdict?** When the verdict would have been met or missed with that edge, wherever the requests fell around it. That's about the data as it's stored when I ask, since a later fold may change the verdict and the advice.
+- **For how long is a retry safe?** For a day from the key's first use. After that the key is forgotten, and the same post counts as a new one, so rule 5 depends on clients giving up by then.
 - **How old is "old"?** Minutes are kept for 2 days, and hours for 60. Days are kept for good.
 - **Who may call it?** Anyone who can reach it. It's meant for a private network.
 
@@ -21,6 +22,7 @@ SPEC.md is silent on these, so each has the answer that the program gives today.
 - A name has 1 to 200 ASCII letters, digits or `- _ . :`, and its case matters. A target's name that doesn't fit gets 404.
 - Edges and limits are from 0 to 1,000,000,000 ms with up to 6 decimal places, and a percentile is over 0 and up to 100 with up to 4. A finer number is refused, and never rounded.
 - A posted histogram has up to 1,000 rising edges, and up to 1,000,000,000 requests in each bucket. Its `minute` is the start of one, and may be any time, past or future.
+- A different post under a key that's in use gets 409. A post that's refused doesn't use up its key.
 - A histogram can't be corrected or removed once it's posted.
 - Times are read to the microsecond, and finer digits are dropped.
 - A group has up to 1,000 names or patterns, of 20,000 bytes in all. One that matches no server adds nothing, and a server that's matched twice counts once.

@@ -41,23 +41,37 @@ A period includes `from` and not `to`, which are RFC 3339 times. `server`, `p` a
 
 **Folding.** An hour's minutes are folded together 2 days after it ends, and a day's hours 60 days after it ends, in UTC. That loses when requests happened, and keeps their buckets. If a period cuts through a stored minute, hour or day, its requests are *borderline*: any of them may be in the period. The count is then a range, and the bounds and verdicts allow for every choice. So ask about whole hours or days for the closest answers on old data.
 
-**Widening.** If a merged histogram passes 20,000 buckets, as when a program keeps changing its edges, they're rounded outward to three significant digits, or fewer if need be. The bounds get wider, and stay true.
+**Widening.** If a merged histogram passes 20,000 buckets, as when a program keeps changing its edges, they're rounded outward to three significant digits, or fewer if need be. The bounds get wider, and stay true. Where that might have rounded an advised edge away, the advice only says that it `may_settle` the verdict. An edge with one significant digit, such as 300 ms, is never rounded away.
 
 ## What's proved
-src/honesty.stet states these about the requests' true durations. They cover calls that return, and a total past 2^63 would fail its request.
+src/honesty.stet, src/history.stet and src/recut.stet state the promises about the requests' true times and durations.
 
-- If the posted counts are true, the histogram is true of those requests, and stays so when it's merged or widened.
-- Given true histograms for a period, the true percentile is within the bounds, whichever borderline requests were in it.
-- Given the same, `met`, `missed` and `no_requests` are true wherever the requests fell. A verdict is `undecided` only if some request straddles the limit or is borderline.
-- Merging and widening keep the count exactly. No change to the store, including a fold, makes its total differ from the total that was reported. That's also checked on every change.
-- A minute or an hour is only folded into a slot that contains it.
-- A posted histogram with an edge at a limit has no request that straddles it, and once none does, a verdict that's counted in `settles` is met or missed.
+**Storing and folding**
+- If the posted counts are true, the histogram is true of those requests.
+- Merging keeps the count exactly, and keeps each request in its bucket unless there'd be over 20,000 buckets. A widened histogram is still true.
+- Every change to the store, by any route or job, is one post, one fold, or leaves the requests alone. A post adds to one histogram and to that server's count. A fold merges a slot into a longer one that contains it, of the same server, and changes no other.
+- So if the posts are true, the store has each request once, under its own server, in a slot that it happened in, and in a histogram that's true of it.
+- The store's grand total is the total that was reported. That one rule is also checked on every change.
+
+**Answering**
+- A question finds each of its group's histograms that overlaps its period or window, once, and no others. One counts as inside just if all of its slot is in the period, and otherwise as borderline.
+- `per` cuts a period into one window for each minute, hour or day that it overlaps, with no gaps.
+- For the requests that the group really served in the period, the count is within its range, the percentile is within its bounds, and `met`, `missed` and `no_requests` are true. A verdict is `undecided` only if some request straddles the limit or is borderline.
+- If an edge is said to settle a verdict, then the same posts with that edge, merged and folded in the same order, give `met` or `missed`, however their requests divide around it.
+
+**Where the proofs stop**
+- They cover calls that return. A total past 2^63 would fail its request.
+- They take Stet's store on trust. Those about answering also suppose that it gives just the rows between two keys (`keeps_key_order`), which is only tested.
+- They start at `Histogram.from_edges` and `State.record`, and end at `Sample.bounds`, `Evidence.verdict` and `Evidence.edge_effect`. That the routes pass those the right values, and send back what they return, is only tested.
+- They're about a store that this code has written from the start. Rows that are already saved aren't checked against them.
 
 ## What's only tested
-- Finding the stored histograms for a period and a group, telling which are borderline, and keeping each server's requests under its own name. These are compared with a plain list of true requests, through folds and power losses.
+- The routes, with their JSON, the servers that they name, and the counting and ranking of advice. src/model.tests works out every answer from a plain list of true requests, for several groups, percentiles, targets and windows, through folds and power losses.
+- That folds happen when they're due.
 - That no closer bounds or firmer verdict would follow from the buckets, and what `may_settle` means. These are compared with every placement of a few requests.
-- Counting and ranking the advice, naming its servers, and reading and writing JSON.
-- That an accepted histogram outlasts a crash, and that a retry isn't counted twice.
+- Taking the advice on the real server, on both sides of the limit on buckets, in src/advice.tests.
+- That an accepted histogram outlasts a crash, and that a retry within a day isn't counted twice, through restarts, folds and faults.
+- That a question asked during a fold counts each request once, in src/folding.tests and test/folding.py.
 - The largest inputs, in test/largest.py.
 
 On four cores, it took 19,000 posts a second, and answered a percentile question about a day of 500 servers' minutes in under a second.
