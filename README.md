@@ -66,7 +66,7 @@ src/honesty.stet, src/history.stet and src/recut.stet state the promises about t
 - They're about a store that this code has written from the start. Rows that are already saved aren't checked against them.
 
 ## What's only tested
-- The routes, with their JSON, the servers that they name, and the counting and ranking of advice. src/model.tests works out every answer from a plain list of true requests, for several groups, percentiles, targets and windows, through folds and power losses.
+- The routes, with their JSON, the servers that they name, and the counting and ranking of advice. src/model.tests works out each answer about a period from a plain list of true requests, for several groups, percentiles, targets and windows, through folds and power losses.
 - That folds happen when they're due.
 - That no closer bounds or firmer verdict would follow from the buckets, and what `may_settle` means. These are compared with every placement of a few requests.
 - Taking the advice on the real server, on both sides of the limit on buckets, in src/advice.tests.

@@ -1,7 +1,7 @@
 // What it means for an answer to be made from some stored rows. Only claims use this.
 import ./calendar { Period }
 import ./evidence { Evidence }
-import ./histogram { Tally, Edge, Histogram, Tally, known_over, known_within }
+import ./histogram { Edge, Histogram, Tally, known_over, known_within }
 import ./sample { Sample }
 import ./state { Row }
 
