@@ -294,3 +294,19 @@ test "advice promises nothing for a window that cuts a slot" {
     expect get("/advice?{between("08:00:00", "08:00:30")}").body == `{"undecided":1,"edges":[]}`
   })
 }
+
+test "an edge that's sure to settle more verdicts comes first, even if the period cuts a slot" {
+  with_server(() => {
+    _ = set_target("median", "50", "200", `["b"]`)
+    _ = set_target("p99", "99", "300", `["a"]`)
+    _ = set_target("slowest", "100", "300", `["a"]`)
+    _ = post("b", eight, "[100, 500]", "[0,1,0]")
+
+    // One request decides both of a's targets, whichever of the fast ones were in the period.
+    _ = post("a", eight, "[100, 500]", "[10,1,0]")
+    _ = post("a", "2027-03-01T08:01:00Z", "[100, 500]", "[10,0,0]")
+    expect get("/advice?{between("08:00:00", "08:01:30")}").json_at("edges")
+      == `[{"edge_ms":300,"settles":2,"may_settle":0,"targets":["p99","slowest"],"servers":["a"]},`
+        + `{"edge_ms":200,"settles":1,"may_settle":0,"targets":["median"],"servers":["b"]}]`
+  })
+}
