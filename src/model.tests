@@ -225,11 +225,21 @@ data Advice is Json { undecided: Int, edges: List<Edge> }
 
 fn Known.straddles(self, limit: Int) -> Bool { @above < limit < @up_to }
 
-fn could_be_decided(known: [Known], goal: Goal) -> Bool {
-  limit = goal.limit
-  if_fast = known.map(it => if it.straddles(limit) { Known { ..it, up_to: limit } } else { it })
-  if_slow = known.map(it => if it.straddles(limit) { Known { ..it, above: limit } } else { it })
-  verdict_on(if_fast, goal) != :undecided or verdict_on(if_slow, goal) != :undecided
+// Returns each way that an edge at the limit could have divided the requests that straddle it. All
+// that matters is how many of them it would have shown to be fast.
+fn divisions(known: [Known], limit: Int) -> List<List<Known>> {
+  others = known.filter(it => not it.straddles(limit))
+  straddling = known.filter(it => it.straddles(limit))
+  fast = straddling.map(it => Known { ..it, up_to: limit })
+  slow = straddling.map(it => Known { ..it, above: limit })
+  List.filled_by(straddling.size + 1, n => others + fast[..n] + slow[n..])
+}
+
+// Returns whether there'd have been a verdict, for each way that the requests could have divided.
+fn is_decided_with_edge(known: [Known], goal: Goal) -> List<Bool> {
+  borderline = divisions(known.filter(it => it.is_borderline), goal.limit)
+  divisions(known.filter(it => not it.is_borderline), goal.limit)
+    .flat_map(inside => borderline.map(rest => verdict_on(inside + rest, goal) != :undecided))
 }
 
 fn Model.advice(self, windows: [Span]) -> Advice {
@@ -241,8 +251,9 @@ fn Model.advice(self, windows: [Span]) -> Advice {
         known = @known(goal.group, window)
         if verdict_on(known, goal) != :undecided { continue }
         advice.undecided += 1
-        if not could_be_decided(known, goal) { continue }
-        if known.any(it => it.is_borderline) { edge.may_settle += 1 } else { edge.settles += 1 }
+        is_decided = is_decided_with_edge(known, goal)
+        if not is_decided.has(true) { continue }
+        if is_decided.has(false) { edge.may_settle += 1 } else { edge.settles += 1 }
         edge.targets.push_unique(goal)
         straddling.extend(known.filter(it => it.straddles(limit)))
       }

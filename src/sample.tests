@@ -122,6 +122,28 @@ test "an edge does what the advice says" (
   limit: Width,
   edge: Width,
 ) {
+  check_advice(requests, percent, limit, edge)
+}
+
+// A plain run draws few lists in which borderline requests make no difference.
+test "an edge at the limit does what the advice says, for every mix of a few requests" {
+  kinds = [false, true].flat_map(is_borderline => [
+    Counted { above: 0, width: 1, is_borderline },
+    Counted { above: 0, width: 2, is_borderline },
+    Counted { above: 1, width: 1, is_borderline },
+  ])
+
+  var mixes: List<List<Counted>> = [[]]
+  for kind in kinds {
+    mixes = mixes.flat_map(mix => List.filled_by(5 - mix.size, n => mix + List.filled(n, kind)))
+  }
+
+  for requests in mixes[1..] {
+    for percent in [1, 25, 34, 50, 67, 75, 100] { check_advice(requests, percent, 1, 1) }
+  }
+}
+
+fn check_advice(requests: [Counted], percent: WholePercent, limit: Width, edge: Width) {
   if plain_verdict(requests, percent, limit) != :undecided { return }
   is_decided =
     recounts(requests, edge).map(recount => plain_verdict(recount, percent, limit) != :undecided)
@@ -132,7 +154,7 @@ test "an edge does what the advice says" (
 
   match sample_of(requests).evidence(limit).edge_effect(Percent(percent)) {
     :settles => expect not is_decided.has(false)
-    :may_settle => expect is_decided.has(true) and requests.any(request => request.is_borderline)
+    :may_settle => expect is_decided.has(true) and is_decided.has(false)
     :no_help => expect not is_decided.has(true)
   }
 }
