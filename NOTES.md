@@ -30,5 +30,5 @@ SPEC.md is silent on these, so each has the answer that the program gives today.
 - There may be 1,000 targets. A question may have 100 percentiles, or make 100,000 verdicts.
 - A verdict uses the target as it is now, even for a period before it was set. Asking for a target that doesn't exist gets 404.
 - A window that has only borderline requests is undecided, since it may have had none. Its percentile's bounds hold if it had any.
-- Advice only suggests targets' limits, as no other edge is sure to help. A window with borderline requests counts at most as `may_settle`. Ties go to the higher `may_settle`, and then the lower edge.
+- Advice only suggests targets' limits, as no other edge is sure to help. A window counts only as `may_settle` if its borderline requests could still leave it undecided. Ties go to the higher `may_settle`, and then the lower edge.
 - A window also counts only as `may_settle` if widening might have rounded the edge away. That's when the edge has more than one significant digit, and a stored histogram that straddles it was widened, or would have been with that edge. One that was stored before widening was recorded counts as widened if it has over 20,000 requests.

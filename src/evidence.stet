@@ -1,5 +1,5 @@
 // What the buckets show about one limit, and whether enough requests were within it.
-import ./histogram { Edge, Histogram, Tally, is_at_risk, known_over, known_within }
+import ./histogram { Count, Edge, Histogram, Tally, is_at_risk, known_over, known_within }
 
 pub type Percent = Decimal(4) where 0 < it <= 100
 
@@ -58,9 +58,8 @@ pub type EdgeEffect = settles | may_settle | no_help
 
 pub fn Evidence.edge_effect(self, percent: Percent) -> EdgeEffect {
   if @verdict(percent) != :undecided { return :no_help }
-  if @borderline.total() == 0 and not @may_lose_edge { return :settles }
+  if @is_decided_by_inside(percent) and not @may_lose_edge { return :settles }
 
-  // An edge can't tell which borderline requests were in the period.
   if_fast = Evidence { inside: all_fast(@inside), borderline: all_fast(@borderline) }
   if_slow = Evidence { inside: all_slow(@inside), borderline: all_slow(@borderline) }
   if if_fast.verdict(percent) == :met or if_slow.verdict(percent) == :missed {
@@ -68,6 +67,16 @@ pub fn Evidence.edge_effect(self, percent: Percent) -> EdgeEffect {
   } else {
     :no_help
   }
+}
+
+// An edge can't tell which borderline requests were in the period. So it's sure to give a verdict
+// only if they make no difference to how many of the others have to be within the limit.
+fn Evidence.is_decided_by_inside(self, percent: Percent) -> Bool {
+  maybe_fast = @borderline.fast + @borderline.unsure
+  maybe_slow = @borderline.slow + @borderline.unsure
+  needed_at_best = fewest_enough(@inside.total() + maybe_fast, percent) - maybe_fast
+  needed_at_worst = fewest_enough(@inside.total() + maybe_slow, percent)
+  @inside.total() > 0 and needed_at_best == needed_at_worst
 }
 
 fn all_fast(tally: Tally) -> Tally { Tally { fast: tally.fast + tally.unsure, slow: tally.slow } }
@@ -88,4 +97,9 @@ pub fn Evidence.is_enough_at_best(self, percent: Percent) -> Bool {
 
 fn is_enough(fast: Int, slow: Int, percent: Percent) -> Bool {
   i128(fast) * all_percent.units >= (i128(fast) + slow) * percent.units
+}
+
+// How many of these requests have to be within a limit for it to be met.
+fn fewest_enough(requests: Count, percent: Percent) -> Count {
+  Count((i128(requests) * percent.units + all_percent.units - 1) / all_percent.units)
 }

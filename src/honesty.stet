@@ -142,9 +142,12 @@ pub proof fn verdict_is_true(evidence: Evidence, truth: Truth, percent: Percent,
   extremes_are_extreme(evidence, truth, percent, limit)
 }
 
-// Whether `after` counts the same requests as `before`, with none of them left unsure.
+// Whether `after` is `before`, with each of its unsure requests found to be fast or slow.
 pub spec fn resolves(after: Tally, before: Tally) -> Bool {
-  after.unsure == 0 and after.fast + after.slow == before.fast + before.unsure + before.slow
+  after.unsure == 0
+    and after.fast + after.slow == before.fast + before.unsure + before.slow
+    and after.fast >= before.fast
+    and after.slow >= before.slow
 }
 
 pub proof fn edge_leaves_none_unsure(edges: [Edge], counts: [Count], at: Int) {

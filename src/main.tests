@@ -284,7 +284,7 @@ test "advice ranks the edges, and names the servers that lack them" {
   })
 }
 
-test "advice promises nothing for a window that cuts a slot" {
+test "advice promises nothing if borderline requests could tip the verdict" {
   with_server(() => {
     _ = set_target("median", "50", "200")
     _ = post("a", eight, "[100, 500]", "[0,10,0]")

@@ -8,14 +8,15 @@ import ./evidence { Evidence, Percent }
 import ./histogram {
   Bucket, Count, Edge, Histogram, Range, are_rising, count_in, is_at_risk, is_merge_of,
   is_exact_merge, is_one_digit, is_range_at, is_tidy, known_over, known_within, max_buckets,
-  posted_buckets, posted_range, straddling, uses_only, widens_sparingly,
+  posted_buckets, posted_over, posted_range, posted_within, straddling, uses_only, widens_sparingly,
 }
 import ./rows { borderline, inside, is_evidence_of, total_of, total_over, total_within }
 import ./state { Row }
 import ./honesty
 
 // What's known of `recut`, which has the requests of `plain` and was posted with the edge. Each of
-// the three cases in which `Histogram.may_lose` is false has a line.
+// the three cases in which `Histogram.may_lose` is false has a line, and the last line says that
+// the edge only decides the requests that were unsure.
 pub spec fn is_recut(recut: Histogram, plain: Histogram, edge: Edge) -> Bool {
   opaque
   recut.total == plain.total
@@ -23,6 +24,12 @@ pub spec fn is_recut(recut: Histogram, plain: Histogram, edge: Edge) -> Bool {
     and (unsure(plain, edge) > 0 or recut == plain)
     and (not is_one_digit(edge) or unsure(recut, edge) == 0)
     and is_exact_if_it_fits(recut, plain, edge)
+    and (unsure(recut, edge) > 0 or shows_as_much(recut, plain, edge))
+}
+
+spec fn shows_as_much(recut: Histogram, plain: Histogram, edge: Edge) -> Bool {
+  known_within(recut.buckets, edge) >= known_within(plain.buckets, edge)
+    and known_over(recut.buckets, edge) >= known_over(plain.buckets, edge)
 }
 
 spec fn unsure(histogram: Histogram, edge: Edge) -> Int {
@@ -85,6 +92,7 @@ pub proof fn posted_histogram_is_recut(recut: Post, plain: Post, at: Int, edge: 
   without = Histogram.from_edges(plain.edges, plain.counts)
   honesty.edge_leaves_none_unsure(recut.edges, recut.counts, at)
   divided_counts_add_up(recut, plain, at, edge)
+  divided_counts_show_as_much(recut, plain, at, edge, plain.counts.size)
   prove every range: Range {
     if count_in(with_edge.buckets, range) > 0 {
       any whole: Range {
@@ -160,8 +168,6 @@ pub proof fn advised_edge_settles(
 
   if before.may_lose_edge { return }
   recut_rows_are_sure(recut, rows, window, limit)
-
-  // With none unsure and none borderline, the worst case is also the best.
   honesty.advice_is_true(before, after, percent)
 }
 

@@ -12,6 +12,18 @@ proof fn divided_counts_add_up(recut: Post, plain: Post, at: Int, edge: Edge) {
     == plain.counts[..at].sum() + plain.counts[at] + plain.counts[at + 1..].sum()
 }
 
+proof fn divided_counts_show_as_much(recut: Post, plain: Post, at: Int, edge: Edge, n: Int) {
+  require recut.divides(plain, at, edge), 0 <= n <= plain.counts.size
+
+  spec divided = recut.counts[..if n <= at { n } else { n + 1 }]
+  claim posted_within(recut.edges, divided, edge)
+    >= posted_within(plain.edges, plain.counts[..n], edge)
+  claim posted_over(recut.edges, divided, edge) >= posted_over(plain.edges, plain.counts[..n], edge)
+
+  if n == 0 { return }
+  divided_counts_show_as_much(recut, plain, at, edge, n - 1)
+}
+
 // The range of `plain` that the bucket `i` of `recut` came from.
 spec fn undivided(recut: Post, plain: Post, at: Int, edge: Edge, i: Int, range: Range) -> Range {
   opaque
@@ -77,6 +89,7 @@ proof fn merge_fits(
 proof fn safe_edge_is_kept(recut: Histogram, plain: Histogram, edge: Edge) {
   require is_recut(recut, plain, edge), not is_at_risk(plain, edge)
   claim recut.total == plain.total and unsure(recut, edge) == 0
+  claim shows_as_much(recut, plain, edge)
 
   if straddling(plain.buckets, edge) > 0 and not is_one_digit(edge) {
     cut = plain.buckets.filter(bucket => bucket.range.above < edge < bucket.range.up_to)
@@ -113,4 +126,6 @@ proof fn recut_rows_are_sure(recut: [Row], rows: [Row], window: Period, edge: Ed
 spec fn are_sure(recut: [Row], rows: [Row], edge: Edge) -> Bool {
   total_of(recut) == total_of(rows)
     and total_of(recut) == total_within(recut, edge) + total_over(recut, edge)
+    and total_within(recut, edge) >= total_within(rows, edge)
+    and total_over(recut, edge) >= total_over(rows, edge)
 }
