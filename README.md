@@ -57,7 +57,8 @@ src/honesty.stet, src/history.stet and src/recut.stet state the promises about t
 - A question finds each of its group's histograms that overlaps its period or window, once, and no others. One counts as inside just if all of its slot is in the period, and otherwise as borderline.
 - `per` cuts a period into one window for each minute, hour or day that it overlaps, with no gaps.
 - For the requests that the group really served in the period, the count is within its range, the percentile is within its bounds, and `met`, `missed` and `no_requests` are true. A verdict is `undecided` only if some request straddles the limit or is borderline.
-- If an edge is said to settle a verdict, then the same posts with that edge, merged and folded in the same order, give `met` or `missed`, however their requests divide around it.
+- If an edge is said to settle a verdict, then the same posts with that edge, merged and folded in the same order, give `met` or `missed`, however their requests divide around it. That includes posts that already had the edge.
+- Advice doesn't promise too little. If an edge at the limit could decide a verdict, it `settles` or `may_settle` it. It's only `may_settle` if the requests could divide so as to leave it undecided, or widening might lose the edge.
 
 **Where the proofs stop**
 - They cover calls that return. A total past 2^63 would fail its request.
@@ -68,7 +69,7 @@ src/honesty.stet, src/history.stet and src/recut.stet state the promises about t
 ## What's only tested
 - The routes, with their JSON, the servers that they name, and the counting and ranking of advice. src/model.tests works out each answer about a period from a plain list of true requests, for several groups, percentiles, targets and windows, through folds and power losses.
 - That folds happen when they're due.
-- That no closer bounds or firmer verdict would follow from the buckets, and what `may_settle` means. These are compared with every placement of a few requests.
+- That no closer bounds or firmer verdict would follow from the buckets, and that an edge which `may_settle` a verdict really could. These are compared with every placement of a few requests.
 - Taking the advice on the real server, on both sides of the limit on buckets, in src/advice.tests.
 - That an accepted histogram outlasts a crash, and that a retry within a day isn't counted twice, through restarts, folds and faults.
 - That a question asked during a fold counts each request once, in src/folding.tests and test/folding.py.

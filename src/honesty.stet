@@ -163,3 +163,28 @@ pub proof fn advice_is_true(before: Evidence, after: Evidence, percent: Percent)
     before.verdict(percent) == :undecided and after.verdict(percent) is :met | :missed
   }
 }
+
+// Advice doesn't promise too little either. It leaves out only what no such edge could decide.
+pub proof fn advice_misses_nothing(before: Evidence, after: Evidence, percent: Percent) {
+  require resolves(after.inside, before.inside), resolves(after.borderline, before.borderline)
+  claim if before.verdict(percent) == :undecided and after.verdict(percent) != :undecided {
+    before.edge_effect(percent) != :no_help
+  }
+}
+
+// And unless widening might lose the edge, it holds back a promise only if that could be broken.
+pub proof fn advice_holds_nothing_back(before: Evidence, percent: Percent) {
+  require before.inside.plus(before.borderline).total() returns _
+  claim if before.edge_effect(percent) == :may_settle and not before.may_lose_edge {
+    any after: Evidence {
+      resolves(after.inside, before.inside)
+        and resolves(after.borderline, before.borderline)
+        and after.verdict(percent) == :undecided
+    }
+  }
+
+  if before.edge_effect(percent) != :may_settle or before.may_lose_edge { return }
+  after = closest_call(before, percent)
+  prove resolves(after.inside, before.inside) and resolves(after.borderline, before.borderline)
+  prove after.verdict(percent) == :undecided
+}

@@ -119,6 +119,25 @@ pub proof fn posted_histogram_is_recut(recut: Post, plain: Post, at: Int, edge: 
   }
 }
 
+// A post that already has the edge stays as it is.
+pub proof fn post_with_the_edge_is_recut(post: Post, at: Int) {
+  require 0 <= at < post.edges.size
+  claim is_recut(
+    Histogram.from_edges(post.edges, post.counts),
+    Histogram.from_edges(post.edges, post.counts),
+    post.edges[at],
+  )
+
+  honesty.edge_leaves_none_unsure(post.edges, post.counts, at)
+  sure_histogram_is_recut(Histogram.from_edges(post.edges, post.counts), post.edges[at])
+}
+
+// So does any histogram with no request that straddles it, as of a server that advice doesn't name.
+pub proof fn sure_histogram_is_recut(plain: Histogram, edge: Edge) {
+  require is_tidy(plain.buckets), unsure(plain, edge) == 0
+  claim is_recut(plain, plain, edge)
+}
+
 // This is just `Histogram.merge`, which a claim can't call since it edits.
 pub fn merged(first: Histogram, second: Histogram) -> Histogram {
   claim is_merge_of(result, first, second)

@@ -90,3 +90,25 @@ proof fn faster_is_no_worse(
   require within <= more_within, fewer_over <= over
   claim if is_share(within, over, percent) { is_share(more_within, fewer_over, percent) }
 }
+
+spec fn with_fast(tally: Tally, found_fast: Int) -> Tally {
+  require 0 <= found_fast <= tally.unsure, tally.total() returns _
+
+  Tally { fast: tally.fast + found_fast, slow: tally.slow + tally.unsure - found_fast }
+}
+
+// The division in which just enough of the inside requests are fast for the target not to be
+// missed.
+spec fn closest_call(before: Evidence, percent: Percent) -> Evidence {
+  require before.inside.plus(before.borderline).total() returns _
+
+  Evidence { inside, borderline, may_lose_edge: _ } = before
+  maybe_fast = borderline.fast + borderline.unsure
+  needed = ((inside.total() + maybe_fast) * percent.units).ceil_div(100 * 10_000) - maybe_fast
+  divided = with_fast(inside, max(0, min(needed - inside.fast, inside.unsure)))
+  is_met_inside = is_share(divided.fast, divided.slow, percent)
+  Evidence {
+    inside: divided,
+    borderline: with_fast(borderline, if is_met_inside { 0 } else { borderline.unsure }),
+  }
+}
