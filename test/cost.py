@@ -53,7 +53,10 @@ def check_targets_share_their_rows():
         call("PUT", f"/targets/t{n}", target, 201)
 
     assert call("GET", f"/advice?{PERIOD}")["undecided"] == 20
-    expect_similar_cost(f"/verdicts?{PERIOD}", f"/verdicts?{PERIOD}&target=t1")
+    for route in ["verdicts", "advice"]:
+        for per in ["", "&per=hour"]:
+            question = f"/{route}?{PERIOD}{per}"
+            expect_similar_cost(question, f"{question}&target=t1")
 
 
 server = subprocess.Popen([os.environ["PROGRAM"]], stdout=subprocess.PIPE)
