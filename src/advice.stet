@@ -1,8 +1,9 @@
 // Works out which extra bucket edge would settle the most undecided verdicts.
 import ./calendar { Windows }
+import ./evidence { EdgeEffect }
 import ./histogram { Edge }
-import ./review
-import ./state { State, Target }
+import ./review { Goal, GoalsByGroup }
+import ./state { State }
 
 pub data Suggestion {
   edge: Edge,
@@ -15,21 +16,31 @@ pub data Suggestion {
 // The best suggestion is first.
 pub data Advice { undecided: Int, suggestions: List<Suggestion> }
 
-pub fn advise(state: State, targets: [(Text, Target)], windows: Windows) -> Advice {
+pub fn advise(state: State, targets: GoalsByGroup, windows: Windows) -> Advice {
   var undecided = 0, by_edge = Map<Edge, Suggestion>()
-  for (name, target) in targets {
-    found = review.evidence_by_window(state, target, windows).by_window
-    undecided += found.count(evidence => evidence.verdict(target.percentile) == :undecided)
-    effects = found.map(evidence => evidence.edge_effect(target.percentile))
-    if effects.all(effect => effect == :no_help) { continue }
+  for group, goals in targets {
+    var helped = List<Goal>(), effects = List<List<EdgeEffect>>()
+    for at, by_window in review.evidence_by_window(state, group, goals, windows).by_goal {
+      goal = goals[at]
+      undecided += by_window.count(evidence => evidence.verdict(goal.percentile) == :undecided)
+      found = by_window.map(evidence => evidence.edge_effect(goal.percentile))
+      if found.all(effect => effect == :no_help) { continue }
+      helped.push(goal)
+      effects.push(found)
+    }
 
-    edit suggestion = by_edge.get_or_insert(target.limit, Suggestion { edge: target.limit })
-    suggestion.settles += effects.count(effect => effect == :settles)
-    suggestion.may_settle += effects.count(effect => effect == :may_settle)
-    suggestion.targets.push(name)
-    suggestion.servers.add_all(
-      review.straddling_servers(state, target, windows, at => effects[at] != :no_help)
-    )
+    if helped.is_empty() { continue }
+    servers = review.straddling_servers(state, group, helped, windows, (at, window) => {
+      effects[at][window] != :no_help
+    })
+
+    for at, goal in helped {
+      edit suggestion = by_edge.get_or_insert(goal.limit, Suggestion { edge: goal.limit })
+      suggestion.settles += effects[at].count(effect => effect == :settles)
+      suggestion.may_settle += effects[at].count(effect => effect == :may_settle)
+      suggestion.targets.push(goal.name)
+      suggestion.servers.extend(servers[at])
+    }
   }
 
   suggestions = by_edge.values().sorted_by(it => (-it.settles, -it.may_settle, it.edge))

@@ -310,3 +310,18 @@ test "an edge that's sure to settle more verdicts comes first, even if the perio
         + `{"edge_ms":200,"settles":1,"may_settle":0,"targets":["median"],"servers":["b"]}]`
   })
 }
+
+test "targets come in the order of their names, whichever of them share a group" {
+  with_server(() => {
+    _ = post("a", eight, "[100, 500]", "[1,1,0]")
+    _ = set_target("t1", "50", "50")
+    _ = set_target("t2", "100", "300", `["a"]`)
+    _ = set_target("t3", "100", "500")
+    _ = set_target("t4", "100", "300")
+    query = "{between("08:00:00", "08:02:00")}&per=minute"
+    expect verdicts(query)
+      == "undecided no_requests undecided no_requests met no_requests undecided no_requests"
+    expect get("/advice?{query}").json_at("edges.0.targets") == `["t2","t4"]`
+    expect refused_field(get("/verdicts?from={eight}&to=2027-03-21T08:00:00Z&per=minute")) == "per"
+  })
+}

@@ -1,41 +1,60 @@
-// Gathers the evidence on a target, for each of a run of windows of time.
+// Gathers the evidence on a group's targets, for each of a run of windows of time.
 part proofs/review
 
 import ./calendar { Period, Slot, Windows, overlapped, whole }
-import ./evidence { Evidence }
+import ./evidence { Evidence, Percent }
 import ./histogram { Edge, Histogram }
-import ./names { Pattern }
+import ./names { Group, Pattern }
 import ./rows { evidence_gains_row, is_evidence_of, overlapping }
-import ./state { Row, State, Target, Visited }
+import ./state { Row, State, Visited }
 
-// The evidence for each window, and for proofs, the rows that any of them overlaps.
-pub data Review { by_window: List<Evidence>, rows: Visited }
+// A target apart from its group, which it may share with others.
+pub data Goal { name: Text, percentile: Percent, limit: Edge }
+pub type GoalsByGroup = Map<Group, List<Goal>>
 
-pub fn evidence_by_window(state: State, target: Target, windows: Windows) -> Review {
+// Each goal's evidence for each window, and for proofs, the rows that any window overlaps.
+pub data Review { by_goal: List<List<Evidence>>, rows: Visited }
+
+// Reading the rows is most of the work, so it's done once for all of a group's goals.
+pub fn evidence_by_window(
+  state: State,
+  group: [Pattern],
+  goals: [Goal],
+  windows: Windows,
+) -> Review {
   claim if state.keeps_key_order() {
-    every window in windows {
-      state.finds(overlapping(result.rows, window), target.servers, window)
-    }
+    every window in windows { state.finds(overlapping(result.rows, window), group, window) }
   }
 
-  claim is_review_of(result.by_window, result.rows, windows, target.limit)
+  claim are_reviews_of(result.by_goal, result.rows, windows, goals)
 
-  var by_window = List.filled(windows.size, Evidence {})
+  var by_goal = List.filled(goals.size, List.filled(windows.size, Evidence {}))
   spec var seen: [Row] = []
-  prove is_review_of(by_window, seen, windows, target.limit)  // This stays true after each row.
+  prove are_reviews_of(by_goal, seen, windows, goals)  // This stays true after each row.
   period = whole(windows)
-  visited = state.scan(target.servers, period, (server, slot, histogram) => {
-    spec before = by_window
-    add_evidence(edit by_window, windows, slot, histogram, target.limit)
+  visited = state.scan(group, period, (server, slot, histogram) => {
+    spec before = by_goal
+    add_to_each(edit by_goal, goals, windows, slot, histogram)
 
     spec row = Row { server, slot, histogram }
-    proof review_gains_row(by_window, before, seen, row, windows, target.limit)
+    proof reviews_gain_row(by_goal, before, seen, row, windows, goals)
     spec seen = seen + [row]
   })
 
   prove seen == visited
-  proof finds_each_window(state, visited, target.servers, period, windows)
-  Review { by_window, rows: visited }
+  proof finds_each_window(state, visited, group, period, windows)
+  Review { by_goal, rows: visited }
+}
+
+pub spec fn are_reviews_of(
+  by_goal: [List<Evidence>],
+  rows: [Row],
+  windows: [Period],
+  goals: [Goal],
+) -> Bool {
+  opaque
+  by_goal.size == goals.size
+    and every at, goal in goals { is_review_of(by_goal[at], rows, windows, goal.limit) }
 }
 
 pub spec fn is_review_of(
@@ -47,6 +66,34 @@ pub spec fn is_review_of(
   opaque
   by_window.size == windows.size and every at, window in windows {
     is_evidence_of(by_window[at], overlapping(rows, window), window, limit)
+  }
+}
+
+fn add_to_each(
+  edit by_goal: List<List<Evidence>>,
+  goals: [Goal],
+  windows: Windows,
+  slot: Slot,
+  histogram: Histogram,
+) {
+  claim all_gained(by_goal, old by_goal, goals, windows, slot, histogram)
+
+  for at, goal in goals {
+    invariant by_goal.size == (old by_goal).size
+    invariant every later in at..by_goal.size { by_goal[later] == (old by_goal)[later] }
+    invariant at <= by_goal.size and every done in 0..at {
+      (old by_goal)[done].size != windows.size
+        or each_gained(
+          by_goal[done],
+          (old by_goal)[done],
+          windows,
+          slot,
+          histogram,
+          goals[done].limit,
+        )
+    }
+
+    add_evidence(edit by_goal[at], windows, slot, histogram, goal.limit)
   }
 }
 
@@ -72,21 +119,24 @@ fn add_evidence(
   }
 }
 
-// Returns the servers that have requests straddling the limit in any of the chosen windows.
+// Returns the servers that have requests straddling each goal's limit, in any window that's chosen
+// for it. `is_chosen` takes the goal's index and the window's.
 pub fn straddling_servers(
   state: State,
-  target: Target,
+  group: [Pattern],
+  goals: [Goal],
   windows: Windows,
-  is_chosen: fn(Int) -> Bool,
-) -> Set<Text> {
-  var servers = Set<Text>()
-  _ = state.scan(target.servers, whole(windows), (server, slot, histogram) => {
-    if histogram.tally(target.limit).unsure == 0 { return }
+  is_chosen: fn(Int, Int) -> Bool,
+) -> List<List<Text>> {
+  var by_goal = List.filled(goals.size, List<Text>())
+  _ = state.scan(group, whole(windows), (server, slot, histogram) => {
     (first, end) = overlapped(windows, slot)
-    for at in first..end {
-      if is_chosen(at) { servers.add(server) }
+    for at, goal in goals {
+      edit servers = by_goal[at]
+      if servers.last() == server or histogram.tally(goal.limit).unsure == 0 { continue }
+      if any window in first..end { is_chosen(at, window) } { servers.push(server) }
     }
   })
 
-  servers
+  by_goal
 }

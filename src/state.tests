@@ -1,4 +1,5 @@
 import ./advice
+import ./review { Goal, GoalsByGroup }
 
 // Returns whether the rules let 3 requests be stored, when this many were reported.
 fn may_store_three(reported: Count) -> Bool {
@@ -47,9 +48,10 @@ test "advice names a server whose hour is folded, when another's minute isn't ye
 
   state.fold(slot_key("a", minute))
 
-  target = Target { percentile: 50, limit: 20, servers: ["*"] }
+  var targets: GoalsByGroup = Map()
+  targets[["*"]] = [Goal { name: "median", percentile: 50, limit: 20 }]
   windows = Period { from: Moment.epoch(), to: minute.end() }.split(:minute, 2)
     else panic("it has two minutes")
-  advised = advice.advise(state, [("median", target)], windows).suggestions[0]
+  advised = advice.advise(state, targets, windows).suggestions[0]
   expect advised.may_settle == 1 and advised.servers.keys() == ["a", "b"]
 }

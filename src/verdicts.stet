@@ -4,12 +4,12 @@ import json { Json, RawJson }
 import server/http { Anyone, Request }
 import server/verbs { Verbs }
 import ./advice
-import ./calendar { Grain, Windows }
+import ./calendar { Grain, Period, Windows }
 import ./evidence { Evidence, Verdict }
 import ./inputs { invalid }
 import ./numbers
 import ./reports { RequestCount }
-import ./review
+import ./review { Goal, GoalsByGroup }
 import ./state { State, Target, database }
 
 pub fn add_routes(edit router: http.Router<()>) {
@@ -22,15 +22,22 @@ const max_verdicts = 100_000
 // With no `target`, it's about all of them. With no `per`, the whole period is one window.
 data Question is http.Query { from: Moment, to: Moment, per: Grain?, target: List<Text> = [] }
 
-data Scope { targets: List<(Text, Target)>, windows: Windows }
+data Scope { targets: GoalsByGroup, windows: Windows }
 
 fn Question.scope(self, state: State) -> Scope {
   period = inputs.period(@from, @to)
   if not @target.all(name => state.targets.has(name)) { fail error.not_found("no such target") }
-  targets =
-    state.targets.all().to_list().filter(((name, _)) => @target.is_empty() or @target.has(name))
+  var targets: GoalsByGroup = Map(), count = 0
+  for row in state.targets.all() {
+    name = row.key()
+    if not @target.is_empty() and not @target.has(name) { continue }
+    Target { percentile, limit, servers } = row.value()
+    targets.get_or_insert(servers, []).push(Goal { name, percentile, limit })
+    count += 1
+  }
+
   grain = @per else return Scope { targets, windows: [period] }
-  windows = period.split(grain, max_verdicts / max(targets.size, 1))
+  windows = period.split(grain, max_verdicts / max(count, 1))
     else fail invalid("per", "would make more than 100000 verdicts")
 
   Scope { targets, windows }
@@ -51,23 +58,30 @@ fn show_verdicts(_: Anyone, request: Request, question: Question) -> Verdicts {
   database.read(request, state => {
     Scope { targets, windows } = question.scope(state)
     var verdicts = List<VerdictView>()
-    for (name, target) in targets {
-      for at, evidence in review.evidence_by_window(state, target, windows).by_window {
-        Evidence { inside, borderline, may_lose_edge: _ } = evidence
-        both = inside.plus(borderline)
-        verdicts.push(VerdictView {
-          target: name,
-          from: windows[at].from,
-          to: windows[at].to,
-          verdict: evidence.verdict(target.percentile),
-          requests: RequestCount { at_least: inside.total(), at_most: both.total() },
-          within_limit: RequestCount { at_least: inside.fast, at_most: both.fast + both.unsure },
-        })
+    for group, goals in targets {
+      for at, by_window in review.evidence_by_window(state, group, goals, windows).by_goal {
+        for n, evidence in by_window {
+          verdicts.push(verdict_view(goals[at], windows[n], evidence))
+        }
       }
     }
 
+    verdicts.sort_by(it => it.target[..])  // Each target's windows stay in order.
     Verdicts { verdicts }
   })
+}
+
+fn verdict_view(goal: Goal, window: Period, evidence: Evidence) -> VerdictView {
+  Evidence { inside, borderline, may_lose_edge: _ } = evidence
+  both = inside.plus(borderline)
+  VerdictView {
+    target: goal.name,
+    from: window.from,
+    to: window.to,
+    verdict: evidence.verdict(goal.percentile),
+    requests: RequestCount { at_least: inside.total(), at_most: both.total() },
+    within_limit: RequestCount { at_least: inside.fast, at_most: both.fast + both.unsure },
+  }
 }
 
 data EdgeView {
@@ -88,7 +102,7 @@ fn show_advice(_: Anyone, request: Request, question: Question) -> AdviceView {
       edge_ms: numbers.edge_json(suggestion.edge),
       settles: suggestion.settles,
       may_settle: suggestion.may_settle,
-      targets: suggestion.targets,
+      targets: suggestion.targets.sorted(),
       servers: suggestion.servers.keys().sorted(),
     })
 

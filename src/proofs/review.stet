@@ -50,6 +50,42 @@ proof fn review_gains_row(
   }
 }
 
+spec fn all_gained(
+  after: [List<Evidence>],
+  before: [List<Evidence>],
+  goals: [Goal],
+  windows: [Period],
+  slot: Slot,
+  added: Histogram,
+) -> Bool {
+  opaque
+  after.size == before.size and goals.size <= after.size and every at, goal in goals {
+    before[at].size != windows.size
+      or each_gained(after[at], before[at], windows, slot, added, goal.limit)
+  }
+}
+
+proof fn reviews_gain_row(
+  after: [List<Evidence>],
+  before: [List<Evidence>],
+  rows: [Row],
+  row: Row,
+  windows: [Period],
+  goals: [Goal],
+) {
+  require all_gained(after, before, goals, windows, row.slot, row.histogram)
+  claim if are_reviews_of(before, rows, windows, goals) {
+    are_reviews_of(after, rows + [row], windows, goals)
+  }
+
+  if not are_reviews_of(before, rows, windows, goals) { return }
+  prove every at in 0..goals.size {
+    is_review_of(after[at], rows + [row], windows, goals[at].limit)
+  } by {
+    review_gains_row(after[at], before[at], rows, row, windows, goals[at].limit)
+  }
+}
+
 proof fn finds_each_window(
   state: State,
   rows: [Row],
