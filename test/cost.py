@@ -59,9 +59,19 @@ def check_targets_share_their_rows():
             expect_similar_cost(question, f"{question}&target=t1")
 
 
+# No two minutes share an edge. Only the order differs, so each server is widened as often.
+def check_changing_edges_merge_in_any_order():
+    blocks = [list(range(1000 * n, 1000 * n + 999)) for n in range(1, MINUTES + 1)]
+    post_minutes("rising", lambda n: blocks[n])
+    post_minutes("falling", lambda n: blocks[-1 - n])
+    question = f"/percentiles?{PERIOD}&p=50&server="
+    expect_similar_cost(question + "falling", question + "rising")
+
+
 server = subprocess.Popen([os.environ["PROGRAM"]], stdout=subprocess.PIPE)
 try:
     assert server.stdout.readline(), "the server didn't start"
     check_targets_share_their_rows()
+    check_changing_edges_merge_in_any_order()
 finally:
     server.kill()
