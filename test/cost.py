@@ -4,6 +4,7 @@
 import http.client
 import json
 import os
+import random
 import subprocess
 import time
 from datetime import datetime, timedelta
@@ -64,8 +65,11 @@ def check_changing_edges_merge_in_any_order():
     blocks = [list(range(1000 * n, 1000 * n + 999)) for n in range(1, MINUTES + 1)]
     post_minutes("rising", lambda n: blocks[n])
     post_minutes("falling", lambda n: blocks[-1 - n])
-    question = f"/percentiles?{PERIOD}&p=50&server="
-    expect_similar_cost(question + "falling", question + "rising")
+    random.Random(1).shuffle(blocks)
+    post_minutes("scattered", lambda n: blocks[n])
+    for question in [f"/percentiles?{PERIOD}&p=50", f"/histogram?{PERIOD}"]:
+        for name in ["scattered", "falling"]:
+            expect_similar_cost(f"{question}&server={name}", f"{question}&server=rising")
 
 
 server = subprocess.Popen([os.environ["PROGRAM"]], stdout=subprocess.PIPE)
