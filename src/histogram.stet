@@ -211,13 +211,98 @@ fn Histogram.add_all(edit self, other: Histogram) {
   claim @may_be_widened == (old @may_be_widened or other.may_be_widened)
   claim shows_both(@buckets, old @buckets, other.buckets)
 
+  var unmatched = Histogram {}
+  for at, bucket in other.buckets {
+    invariant @total + unmatched.total == old @total + other.buckets[..at].sum(each => each.count)
+    invariant @buckets.size == (old @buckets).size and unmatched.buckets.size <= at
+    invariant shows_both(@buckets + unmatched.buckets, old @buckets, other.buckets[..at])
+    invariant is_tidy(unmatched.buckets)
+    invariant if is_tidy(old @buckets) {
+      is_tidy(@buckets) and share_no_range(@buckets, unmatched.buckets)
+    }
+
+    if not @add_to_match(bucket) { unmatched.add(bucket) }
+  }
+
+  @add_unmatched(unmatched)
+  if other.may_be_widened { @may_be_widened = true }
+}
+
+fn Histogram.add_unmatched(edit self, other: Histogram) {
+  claim @total == old @total + other.total and @may_be_widened == old @may_be_widened
+  claim @buckets.size <= (old @buckets).size + other.buckets.size
+  claim shows_both(@buckets, old @buckets, other.buckets)
+  claim if is_tidy(old @buckets)
+      and is_tidy(other.buckets)
+      and share_no_range(old @buckets, other.buckets) {
+    is_tidy(@buckets)
+  }
+
+  // Each insertion moves the buckets after it, so past a few it's quicker to copy them all once.
+  if other.buckets.size > 3 {
+    @buckets = interleaved(@buckets, other.buckets)
+    @total += other.total
+    return
+  }
+
   for at, bucket in other.buckets {
     invariant @total == old @total + other.buckets[..at].sum(each => each.count)
 
     @add(bucket)
   }
+}
 
-  if other.may_be_widened { @may_be_widened = true }
+spec fn share_no_range(first: [Bucket], second: [Bucket]) -> Bool {
+  every range: Range { count_in(first, range) == 0 or count_in(second, range) == 0 }
+}
+
+// Returns false, and adds nothing, if no bucket has the same range.
+fn Histogram.add_to_match(edit self, bucket: Bucket) -> Bool {
+  claim @buckets.size == (old @buckets).size and @may_be_widened == old @may_be_widened
+  claim if result {
+    @total == old @total + bucket.count and shows_both(@buckets, old @buckets, [bucket])
+  } else {
+    self == old self
+  }
+
+  claim if is_tidy(old @buckets) {
+    is_tidy(@buckets) and result == (count_in(old @buckets, bucket.range) > 0)
+  }
+
+  at = @buckets.partition_point(each => each.range < bucket.range)
+  if at == @buckets.size or @buckets[at].range != bucket.range { return false }
+  @buckets[at].count += bucket.count
+  @total += bucket.count
+  true
+}
+
+fn interleaved(first: [Bucket], second: [Bucket]) -> List<Bucket> {
+  claim result.size == first.size + second.size and shows_both(result, first, second)
+  claim result.sum(each => each.count) == (first + second).sum(each => each.count)
+  claim if is_tidy(first) and is_tidy(second) and share_no_range(first, second) { is_tidy(result) }
+
+  var both = List<Bucket>(), taken = 0
+  both.reserve(first.size + second.size)
+  for at, bucket in second {
+    invariant 0 <= taken <= first.size and both.size == taken + at
+    invariant shows_both(both, first[..taken], second[..at])
+    invariant both.sum(each => each.count)
+      == (first[..taken] + second[..at]).sum(each => each.count)
+    invariant if is_tidy(first) and is_tidy(second) and share_no_range(first, second) {
+      is_tidy(both) and every each in both {
+        every later in first[taken..] { each.range < later.range }
+          and every later in second[at..] { each.range < later.range }
+      }
+    }
+
+    end = taken + first[taken..].partition_point(each => each.range < bucket.range)
+    both.extend(first[taken..end])
+    both.push(bucket)
+    taken = end
+  }
+
+  both.extend(first[taken..])
+  both
 }
 
 pub spec fn shows_both(merged: [Bucket], first: [Bucket], second: [Bucket]) -> Bool {
@@ -239,14 +324,8 @@ fn Histogram.add(edit self, bucket: Bucket) {
   claim if is_tidy(old @buckets) { is_tidy(@buckets) }
   claim shows_both(@buckets, old @buckets, [bucket])
 
-  if bucket.count == 0 { return }
-  at = @buckets.partition_point(each => each.range < bucket.range)
-  if at < @buckets.size and @buckets[at].range == bucket.range {
-    @buckets[at].count += bucket.count
-  } else {
-    @buckets.insert(at, bucket)
-  }
-
+  if bucket.count == 0 or @add_to_match(bucket) { return }
+  @buckets.insert(@buckets.partition_point(each => each.range < bucket.range), bucket)
   @total += bucket.count
 }
 
