@@ -83,6 +83,19 @@ test "a question needs a period and a group" {
   })
 }
 
+test "the largest group can be asked about, however much of it is percent-encoded" {
+  prefix = each("fd00:1:2:3:4:5:6", ":".repeat(16))
+  names = List.filled_by(1000, n => "{prefix}{n.zero_pad(4)}")
+  group = names.map(name => "&server={name.percent_encode()}").join("")
+  with_server(() => {
+    _ = post(names[999], eight, "[10]", "[1,2]")
+    for path in ["/histogram?{morning}", "/percentiles?{morning}{"&p=99.9999".repeat(100)}"] {
+      reply = get(path + group)
+      expect reply.status() == 200 and reply.int_at("requests.at_least") == 3
+    }
+  })
+}
+
 test "programs that post for the same server and minute at once are all counted" {
   with_server(() => {
     _ = simulate(only: [], () => tasks.map_index(3, i => post("a", eight, "[{i}]", "[1,1]")))
