@@ -43,7 +43,9 @@ fn main() {
   system.private_file_modes()  // so that this machine's other users can't read what it saves
   host = settings.host("HOST") else "127.0.0.1"
   port = settings.port("PORT") else 8080
-  http_config = http.Config { max_body: 262_144 }
+
+  // A question about the largest group takes 70 KB, if it's all percent-encoded.
+  http_config = http.Config { max_body: 262_144, max_header_bytes: 98_304 }
 
   // Check the settings first, since opening the data may upgrade it, and that can't be undone.
   http_config.validate(host)
