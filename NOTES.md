@@ -22,7 +22,7 @@ SPEC.md is silent on these, so each has the answer that the program gives today.
 - A name has 1 to 200 ASCII letters, digits or `- _ . :`, and its case matters. A target's name that doesn't fit gets 404.
 - Edges and limits are from 0 to 1,000,000,000 ms with up to 6 decimal places, and a percentile is over 0 and up to 100 with up to 4. A finer number is refused, and never rounded.
 - A posted histogram has up to 1,000 rising edges, and up to 1,000,000,000 requests in each bucket. Its `minute` is the start of one, and may be any time, past or future.
-- A different post under a key that's in use gets 409. A post that's refused doesn't use up its key.
+- A different post under a key that the same address has in use gets 409 `key_reused`. A retry from another address gets 409 `unsure`, and isn't counted again. A post that's refused doesn't use up its key.
 - A histogram can't be corrected or removed once it's posted.
 - Times are read to the microsecond, and finer digits are dropped.
 - A group has up to 1,000 names or patterns, of 20,000 bytes in all. One that matches no server adds nothing, and a server that's matched twice counts once.

@@ -3,6 +3,7 @@ import tasks
 import server/scenarios {
   Reply, anonymous, becomes_true, day, kill, power_loss, send_sigterm, start, wait,
 }
+import ./main
 import ./scenes { eight, get, histogram_json, with_server }
 
 with scenarios
@@ -88,6 +89,22 @@ test "a refused post doesn't use up its key, and another can't reuse one that's 
     reused = post_under_key(eight, "[1,1]")
     expect reused.status() == 409 and reused.text_at("error") == "key_reused"
     expect_counted(7)
+  })
+}
+
+fn post_from(address: Str, counts: Str) -> Reply {
+  client = anonymous().with_header("x-forwarded-for", address).with_header("idempotency-key", "a-1")
+  client.post("/histograms", histogram_json("a", eight, "[10]", counts))
+}
+
+test "from another address, a retry is refused, and a different post may use the key" {
+  scenarios.run(main.main, settings: ["STET_BEHIND_PROXY=http", "HOSTS=127.0.0.1"], () => {
+    expect_accepted(post_from("10.0.0.1", "[3,4]"))
+    expect_accepted(post_from("10.0.0.2", "[4,3]"))
+    retried = post_from("10.0.0.3", "[3,4]")
+    expect retried.status() == 409 and retried.text_at("error") == "unsure"
+    expect_accepted(post_from("10.0.0.1", "[3,4]"))
+    expect_counted(14)
   })
 }
 
