@@ -110,7 +110,6 @@ pub proof fn posted_histogram_is_recut(recut: Post, plain: Post, at: Int, edge: 
     }
   }
 
-  prove is_exact_if_it_fits(with_edge, without, edge)
   if plain.counts[at] == 0 {
     empty_bucket_divides_into_none(recut, plain, at, edge, plain.counts.size)
   } else {
@@ -129,7 +128,6 @@ pub proof fn post_with_the_edge_is_recut(post: Post, at: Int) {
   )
 
   honesty.edge_leaves_none_unsure(post.edges, post.counts, at)
-  sure_histogram_is_recut(Histogram.from_edges(post.edges, post.counts), post.edges[at])
 }
 
 // So does any histogram with no request that straddles it, as of a server that advice doesn't name.
@@ -168,7 +166,6 @@ pub proof fn merged_histogram_is_recut(
 
   recut = merged(recut_a, recut_b)
   plain = merged(a, b)
-  unsure_adds_up(recut, recut_a, recut_b, edge)
   merge_fits(recut, recut_a, recut_b, plain, a, b, edge)
 }
 

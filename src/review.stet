@@ -79,20 +79,6 @@ fn add_to_each(
   claim all_gained(by_goal, old by_goal, goals, windows, slot, histogram)
 
   for at, goal in goals {
-    invariant by_goal.size == (old by_goal).size
-    invariant every later in at..by_goal.size { by_goal[later] == (old by_goal)[later] }
-    invariant at <= by_goal.size and every done in 0..at {
-      (old by_goal)[done].size != windows.size
-        or each_gained(
-          by_goal[done],
-          (old by_goal)[done],
-          windows,
-          slot,
-          histogram,
-          goals[done].limit,
-        )
-    }
-
     add_evidence(edit by_goal[at], windows, slot, histogram, goal.limit)
   }
 }

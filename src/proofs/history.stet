@@ -280,8 +280,6 @@ proof fn request_is_found(
   prove state.has_row(own) and state.reported.row(served.server) is not none
   prove every row in rows {
     (row.server == served.server and row.slot == served.slot) == (row == own)
-  } by {
-    prove rows.count_of(row) > 0
   }
 
   prove served.is_in(rows) == (rows.count_of(own) > 0)

@@ -43,7 +43,6 @@ proof fn first_counts_are_true(
 
   if n == 0 { return }
   first_counts_are_true(edges, counts, durations, n - 1, limit)
-  count_is_a_difference(edges, counts, durations, n - 1)
 }
 
 proof fn first_counts_are_sure(edges: [Edge], counts: [Count], n: Int, at: Int) {

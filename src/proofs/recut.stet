@@ -8,8 +8,6 @@ proof fn divided_counts_add_up(recut: Post, plain: Post, at: Int, edge: Edge) {
   prove recut.counts[..at] == plain.counts[..at]
 
   prove recut.counts[at + 2..] == plain.counts[at + 1..]
-  prove plain.counts.sum()
-    == plain.counts[..at].sum() + plain.counts[at] + plain.counts[at + 1..].sum()
 }
 
 proof fn divided_counts_show_as_much(recut: Post, plain: Post, at: Int, edge: Edge, n: Int) {
@@ -54,14 +52,6 @@ proof fn empty_bucket_divides_into_none(recut: Post, plain: Post, at: Int, edge:
 
   if n == 0 { return }
   empty_bucket_divides_into_none(recut, plain, at, edge, n - 1)
-}
-
-proof fn unsure_adds_up(both: Histogram, a: Histogram, b: Histogram, edge: Edge) {
-  require is_merge_of(both, a, b)
-  claim unsure(both, edge) >= unsure(a, edge) + unsure(b, edge)
-  claim if is_exact_merge(both, a, b) or (widens_sparingly(both, a, b) and is_one_digit(edge)) {
-    unsure(both, edge) == unsure(a, edge) + unsure(b, edge)
-  }
 }
 
 proof fn merge_fits(
