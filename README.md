@@ -61,9 +61,9 @@ src/honesty.stet, src/history.stet and src/recut.stet state the promises about t
 - Advice doesn't promise too little. If an edge at the limit could decide a verdict, it `settles` or `may_settle` it. It's only `may_settle` if the requests could divide so as to leave it undecided, or widening might lose the edge.
 
 **Where the proofs stop**
-- They cover calls that return. A total past 2^63 would fail its request.
+- They cover calls that return. A total past 2^63, which takes nine million of the largest posts, would fail each request that needs it.
 - They take Stet's store on trust. Those about answering also suppose that it gives just the rows between two keys (`keeps_key_order`), which is only tested.
-- They start at `Histogram.from_edges` and `State.record`, and end at `Sample.bounds`, `Evidence.verdict` and `Evidence.edge_effect`. That the routes pass those the right values, and send back what they return, is only tested.
+- They start at `Histogram.from_edges` and `State.record`, and end at `Sample.bounds`, `Evidence.verdict` and `Evidence.edge_effect`. That the routes pass those the right values, such as each target's own group, and send back what they return, is only tested.
 - They're about a store that this code has written from the start. Rows that are already saved aren't checked against them.
 
 ## What's only tested
@@ -74,5 +74,16 @@ src/honesty.stet, src/history.stet and src/recut.stet state the promises about t
 - That an accepted histogram outlasts a crash, and that a retry within a day isn't counted twice, through restarts, folds and faults.
 - That a question asked during a fold counts each request once, in src/folding.tests and test/folding.py.
 - The largest inputs, in test/largest.py.
+- That targets on one group share the cost of reading it, and that a merge costs about the same wherever its new buckets go, in test/cost.py.
 
-On four cores, it took 19,000 posts a second, and answered a percentile question about a day of 500 servers' minutes in under a second.
+## Speed
+On four cores, it took 19,000 posts a second. A question gets 504 if it takes over 30 s, and these were about one day that hadn't been folded:
+
+| Servers | Question | Time |
+|-|-|-|
+| 500, each with 20 edges | Percentiles | 2 s |
+| The same | Each minute's verdicts on 20 targets of that one group | 3 s |
+| The same | Advice on those | 5 s |
+| 100, each with 100 new edges every minute | Percentiles | 14 s |
+
+Targets share a reading of the histograms only if their lists of `servers` are the same.
