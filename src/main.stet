@@ -13,6 +13,7 @@ import server/saved_state { Tx }
 import server/saved_state_disk
 import ./posting
 import ./reports
+import ./roster
 import ./state { SlotKey, State, database }
 import ./targets
 import ./verdicts
@@ -20,6 +21,7 @@ import ./verdicts
 fn add_routes(edit router: http.Router<()>) {
   posting.add_routes(edit router)
   targets.add_routes(edit router)
+  roster.add_routes(edit router)
 
   // A question about many servers or a long period may read millions of rows.
   router.with(http.Options { slow: :cut }, group => {

@@ -49,3 +49,15 @@ pub fn verdicts(query: Str) -> Text {
     .filled_by(reply.int_at("verdicts.size"), at => reply.text_at("verdicts.{at}.verdict"))
     .join(" ")
 }
+
+// Takes a time of day such as "10:05".
+pub fn yesterday(minute: Str) -> Text { "2027-02-28T{minute}:00.000Z" }
+
+pub fn span(from: Str, to: Str) -> Text {
+  "\{\"from\":\"{yesterday(from)}\",\"to\":\"{yesterday(to)}\"}"
+}
+
+pub fn set_entry(name: Str, max_per_minute: Int, spans: [Text]) -> Reply {
+  body = "\{\"max_per_minute\":{max_per_minute},\"spans\":[{spans.join(",")}]}"
+  anonymous().put("/roster/{name}", body)
+}

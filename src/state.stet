@@ -4,6 +4,7 @@ part scanning, proofs/state
 import server/saved_state { Tx }
 import server/store
 import ./calendar { Grain, Period, Slot }
+import ./duty { Duty }
 import ./evidence { Percent }
 import ./histogram { Count, Edge, Histogram, is_merge_of }
 import ./names { Group, Pattern, is_in_group }
@@ -35,6 +36,7 @@ pub type State {
   // How many requests each server has ever reported.
   pub readonly reported: store.Table<Text, Count> = store.Table(),
   pub targets: store.Table<Text, Target> = store.Table(),  // by name
+  pub roster: store.Table<Text, Duty> = store.Table(),     // by server
 }
 
 pub State is store.Tables
@@ -43,7 +45,7 @@ pub const database = saved_state.Database<State>.new()
 
 pub State is saved_state.Stored {
   fn rules(before: State, after: State, edit tx: Tx) {
-    State { histograms, reported, targets: _ } = after
+    State { histograms, reported, targets: _, roster: _ } = after
 
     adds_up = histograms.total_change(before.histograms, histogram => histogram.total)
       == reported.total_change(before.reported, count => count)

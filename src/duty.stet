@@ -1,0 +1,26 @@
+// When a server should be posting, and how much it can serve. The roster has one for each server.
+import json { Json }
+
+const year_2000 = Moment.from_seconds(946_684_800)
+
+pub type MinuteStart = Moment
+  where it >= year_2000 and it == it.round_down(1m),
+    "must be the start of a minute, from the year 2000 on"
+
+// With no `to`, it has no end.
+pub data Span { from: MinuteStart, to: MinuteStart? }
+  where if to is some(end) { from < end } else { true }, "must end later than it starts"
+
+pub Span is Json { writes_null = true }
+
+pub type Spans = List<Span>
+  where 1 <= it.size <= 100 and are_in_order(it),
+    "must have 1 to 100 spans, each of which has ended by the start of the next"
+
+fn are_in_order(spans: [Span]) -> Bool {
+  every at in 1..spans.size { spans[at - 1].to is some(end) and end <= spans[at].from }
+}
+
+pub type PerMinute = Int where 1 <= it <= 10_000_000
+
+pub data Duty { max_per_minute: PerMinute, spans: Spans }
