@@ -1,5 +1,6 @@
 // When a server should be posting, and how much it can serve. The roster has one for each server.
 import json { Json }
+import ./minutes { Minutes, Run, minute_of }
 
 const year_2000 = Moment.from_seconds(946_684_800)
 
@@ -24,3 +25,14 @@ fn are_in_order(spans: [Span]) -> Bool {
 pub type PerMinute = Int where 1 <= it <= 10_000_000
 
 pub data Duty { max_per_minute: PerMinute, spans: Spans }
+
+// Returns those of the minutes that are in any span.
+pub fn Duty.minutes_in(self, asked: Run) -> Minutes {
+  var on_duty = Minutes.empty()
+  for span in @spans {
+    to = if span.to is some(end) { minute_of(end) } else { asked.to }
+    on_duty.add(Run { from: minute_of(span.from), to }.within(asked))
+  }
+
+  on_duty
+}

@@ -25,6 +25,10 @@ pub type Minutes { pub readonly runs: List<Run> = [] }
 
 pub Minutes is store.Row
 
+// These count from the start of their day.
+pub type DayMinutes = Minutes
+  where every run in it.runs { 0 <= run.from and run.to <= minutes_per_day }
+
 pub fn Minutes.empty() -> Minutes { Minutes {} }
 
 pub fn Minutes.add(edit self, run: Run) {

@@ -123,9 +123,9 @@ fn State.walk(self, server: Str, grain: Grain, period: Period) -> Walk {
   @between(first, end)
 }
 
-type Walk = store.Iter<SlotKey, Histogram, store.OnDisk>
+pub type Walk = store.Iter<SlotKey, Histogram, store.OnDisk>
 
-fn State.between(self, first: SlotKey, end: SlotKey) -> Walk {
+pub fn State.between(self, first: SlotKey, end: SlotKey) -> Walk {
   from self
 
   @histograms.all().from(first).before(end)

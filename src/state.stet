@@ -7,6 +7,7 @@ import ./calendar { Grain, Period, Slot }
 import ./duty { Duty }
 import ./evidence { Percent }
 import ./histogram { Count, Edge, Histogram, is_merge_of }
+import ./minutes { DayMinutes, Minutes, Run, minute_of, minutes_per_day }
 import ./names { Group, Pattern, is_in_group }
 
 // A server, the name of a grain, and the start of a slot of that grain.
@@ -33,6 +34,9 @@ pub type State {
   pub readonly histograms: store.Table<SlotKey, Histogram, store.OnDisk, HistogramIndexes> =
     store.Table(),
 
+  // Which minutes had a histogram that has since been folded, by server and days from 1970.
+  pub readonly folded_minutes: store.Table<(Text, Int), DayMinutes, store.OnDisk> = store.Table(),
+
   // How many requests each server has ever reported.
   pub readonly reported: store.Table<Text, Count> = store.Table(),
   pub targets: store.Table<Text, Target> = store.Table(),  // by name
@@ -45,7 +49,7 @@ pub const database = saved_state.Database<State>.new()
 
 pub State is saved_state.Stored {
   fn rules(before: State, after: State, edit tx: Tx) {
-    State { histograms, reported, targets: _, roster: _ } = after
+    State { histograms, folded_minutes: _, reported, targets: _, roster: _ } = after
 
     adds_up = histograms.total_change(before.histograms, histogram => histogram.total)
       == reported.total_change(before.reported, count => count)
@@ -126,10 +130,20 @@ pub fn State.record(edit self, server: Str, minute: Slot, posted: Histogram) {
 pub fn State.fold(edit self, key: SlotKey) {
   claim slot_of(key).fold() is some(due) and @follows_fold(old self, key.0, slot_of(key), due.into)
 
-  fold = slot_of(key).fold() else panic("a day never falls due")
+  slot = slot_of(key)
+  fold = slot.fold() else panic("a day never falls due")
   folded = @histograms.get(key) else panic("a row that's due is there")
   @histograms.remove(key)
   @add_histogram(key.0, fold.into, folded)
+  if slot.grain == :minute { @add_folded_minute(key.0, minute_of(slot.start)) }
+}
+
+fn State.add_folded_minute(edit self, server: Str, minute: Int) {
+  key: (Text, Int) = (server, minute.floor_div(minutes_per_day))
+  of_day = minute.floor_mod(minutes_per_day)
+  var folded: Minutes = @folded_minutes.get(key) else Minutes.empty()
+  folded.add(Run { from: of_day, to: of_day + 1 })
+  @folded_minutes.put(key, folded)
 }
 
 // Adds to whatever the server already has for that slot.

@@ -1,5 +1,8 @@
 import ./advice
+import ./duty { Span }
+import ./minutes { start_of }
 import ./review { Goal, GoalsByGroup }
+import ./silence { silent_minutes }
 
 // Returns whether the rules let 3 requests be stored, when this many were reported.
 fn may_store_three(reported: Count) -> Bool {
@@ -54,4 +57,45 @@ test "advice names a server whose hour is folded, when another's minute isn't ye
     else panic("it has two minutes")
   advised = advice.advise(state, targets, windows).suggestions[0]
   expect advised.may_settle == 1 and advised.servers.keys() == ["a", "b"]
+}
+
+const midnight = minute_of(Moment.from_seconds(1_803_859_200))
+
+// Minutes from midnight, on both sides of where hours and days end.
+const offsets = [-1441, -1440, -61, -60, -2, -1, 0, 1, 59, 60, 1439, 1440]
+
+type Offset = Int where 0 <= it < offsets.size
+type Host = a | a0
+type Step = post(Host, Offset) | fold(u8)
+
+fn time_at(offset: Int) -> Moment { start_of(midnight + offset) }
+
+test "the silent minutes are those that were never posted, in any order of posts and folds" (
+  steps: List<Step>,
+) {
+  var state = State {}, posted = List<Int>()
+  state.roster.put("a", Duty {
+    max_per_minute: 1,
+    spans: [Span { from: time_at(-1440), to: none }],
+  })
+
+  for step in steps {
+    match step {
+      :post(host, at) => {
+        state.record(host.name, Slot.containing(:minute, time_at(offsets[at])), Histogram.empty())
+        if host == :a and -1440 <= offsets[at] < 1440 { posted.push_unique(midnight + offsets[at]) }
+      }
+      :fold(choice) => {
+        keys = state.histograms.all().keys().filter(key => key.1 != "day")
+        if not keys.is_empty() { state.fold(keys[choice % keys.size]) }
+      }
+    }
+
+    // There's a gap between any two of these that aren't consecutive.
+    fences = [midnight - 1441] + posted.sorted() + [midnight + 1440]
+    gaps = List.filled_by(fences.size - 1, at => Run { from: fences[at] + 1, to: fences[at + 1] })
+    period = Period { from: time_at(-3000), to: time_at(3000) }
+    expect silent_minutes(state, "a", period, now: time_at(1441) - 1us).runs
+      == gaps.filter(gap => gap.from < gap.to)
+  }
 }

@@ -1,0 +1,39 @@
+// Finds the minutes in which a server should have posted, and didn't.
+import ./calendar { Grain, Period }
+import ./minutes { Minutes, Run, minute_of, minutes_per_day, start_of }
+import ./state { SlotKey, State }
+
+// Returns the server's silent minutes that overlap the period. Only what it posted is read, so the
+// length of a silence costs nothing.
+pub fn silent_minutes(state: State, server: Str, period: Period, now: Moment) -> Minutes {
+  duty = state.roster.get(server) else return Minutes.empty()
+  asked = Run.around(period)
+  var silent = duty.minutes_in(Run { ..asked, to: min(asked.to, minute_of(now)) })
+  if silent.runs.is_empty() { return silent }
+
+  searched = Run { from: silent.runs[0].from, to: silent.runs[silent.runs.size - 1].to }
+  remove_folded(edit silent, state, server, searched)
+  remove_unfolded(edit silent, state, server, searched)
+  silent
+}
+
+fn remove_folded(edit silent: Minutes, state: State, server: Str, searched: Run) {
+  first: (Text, Int) = (server, searched.from.floor_div(minutes_per_day))
+  end: (Text, Int) = (server, searched.to.ceil_div(minutes_per_day))
+  for row in state.folded_minutes.all().from(first).before(end) {
+    midnight = row.key().1 * minutes_per_day
+    for run in row.value().runs {
+      silent.remove(Run { from: midnight + run.from, to: midnight + run.to })
+    }
+  }
+}
+
+// Until it's folded, a minute that was posted has a histogram, even if that has no requests.
+fn remove_unfolded(edit silent: Minutes, state: State, server: Str, searched: Run) {
+  first: SlotKey = (server, Grain.minute.name, start_of(searched.from))
+  end: SlotKey = (server, Grain.minute.name, start_of(searched.to))
+  for key in state.between(first, end).keys() {
+    minute = minute_of(key.2)
+    silent.remove(Run { from: minute, to: minute + 1 })
+  }
+}
