@@ -11,6 +11,7 @@ import server/http
 import server/jobs
 import server/saved_state { Tx }
 import server/saved_state_disk
+import ./gaps
 import ./posting
 import ./reports
 import ./roster
@@ -25,6 +26,7 @@ fn add_routes(edit router: http.Router<()>) {
 
   // A question about many servers or a long period may read millions of rows.
   router.with(http.Options { slow: :cut }, group => {
+    gaps.add_routes(edit group)
     reports.add_routes(edit group)
     verdicts.add_routes(edit group)
   })

@@ -5,18 +5,27 @@ pub spec fn State.is_member(self, server: Str, group: [Pattern]) -> Bool {
   @reported.row(server) is not none and is_in_group(server, group)
 }
 
-// Returns each server that has posted and is in the group, once and in order.
-fn State.servers_in(self, group: [Pattern]) -> List<Text> {
-  claim every server: Text { result.has(server) == @is_member(server, group) }
+// Returns each server that has a row in the table and is in the group, once and in order.
+pub fn servers_in<V: Copy + Owned>(
+  by_server: store.Table<Text, V>,
+  group: [Pattern],
+) -> List<Text> {
+  claim every server: Text {
+    result.has(server) == (by_server.row(server) is not none and is_in_group(server, group))
+  }
+
   claim result.all_distinct(server => server)
 
   var servers = Set<Text>()
   for at, pattern in group {
-    invariant every server: Text { servers.has(server) == @is_member(server, group[..at]) }
+    invariant every server: Text {
+      servers.has(server)
+        == (by_server.row(server) is not none and is_in_group(server, group[..at]))
+    }
 
     if pattern.strip_suffix("*") is some(prefix) {
-      servers.extend(@reported.all().with_prefix(prefix).keys())
-    } else if @reported.has(pattern) {
+      servers.extend(by_server.all().with_prefix(prefix).keys())
+    } else if by_server.has(pattern) {
       servers.add(pattern)
     }
   }
@@ -49,7 +58,7 @@ pub fn State.scan(
   claim if @keeps_key_order() { @finds(result, group, period) }
 
   var seen: Visited = proof_only([])
-  servers = @servers_in(group)
+  servers = servers_in(@reported, group)
   for at, server in servers {
     invariant if @keeps_key_order() {
       every row: Row {
