@@ -5,10 +5,11 @@ pub type Percent = Decimal(4) where 0 < it <= 100
 
 const all_percent: Percent = 100
 
-// The tallies of a Sample's two parts.
+// The tallies of a Sample's two parts, and the most requests that its silence may hide.
 pub data Evidence {
   inside: Tally = Tally {},
   borderline: Tally = Tally {},
+  hidden: Count = 0,
 
   // Whether widening might have rounded away an edge at the limit, in any of their histograms.
   may_lose_edge: Bool = false,
@@ -24,6 +25,7 @@ pub spec fn Evidence.gained(
 ) -> Bool {
   opaque
   @may_lose_edge == (before.may_lose_edge or is_at_risk(added, limit))
+    and @hidden == before.hidden
     and if is_inside {
       adds_tally(@inside, before.inside, added, limit) and @borderline == before.borderline
     } else {
@@ -44,7 +46,7 @@ pub type Verdict = met | missed | undecided | no_requests
 pub fn Evidence.verdict(self, percent: Percent) -> Verdict {
   if @inside.total() == 0 {
     // The period may have had no requests, and then nothing was met or missed.
-    return if @borderline.total() == 0 { :no_requests } else { :undecided }
+    return if @borderline.total() == 0 and @hidden == 0 { :no_requests } else { :undecided }
   }
 
   if @is_enough_at_worst(percent) { return :met }
@@ -58,10 +60,12 @@ pub type EdgeEffect = settles | may_settle | no_help
 
 pub fn Evidence.edge_effect(self, percent: Percent) -> EdgeEffect {
   if @verdict(percent) != :undecided { return :no_help }
-  if @is_decided_by_inside(percent) and not @may_lose_edge { return :settles }
 
-  if_fast = Evidence { inside: all_fast(@inside), borderline: all_fast(@borderline) }
-  if_slow = Evidence { inside: all_slow(@inside), borderline: all_slow(@borderline) }
+  // No edge reveals hidden requests.
+  if @hidden == 0 and @is_decided_by_inside(percent) and not @may_lose_edge { return :settles }
+
+  if_fast = Evidence { ..self, inside: all_fast(@inside), borderline: all_fast(@borderline) }
+  if_slow = Evidence { ..self, inside: all_slow(@inside), borderline: all_slow(@borderline) }
   if if_fast.verdict(percent) == :met or if_slow.verdict(percent) == :missed {
     :may_settle
   } else {
@@ -83,15 +87,15 @@ fn all_fast(tally: Tally) -> Tally { Tally { fast: tally.fast + tally.unsure, sl
 fn all_slow(tally: Tally) -> Tally { Tally { fast: tally.fast, slow: tally.slow + tally.unsure } }
 
 // In the worst case, every unsure request was slow, and the period had none of the borderline
-// requests that were fast, but all of the others.
+// requests that were fast, but all of the others. Its silence was full of slow ones.
 pub fn Evidence.is_enough_at_worst(self, percent: Percent) -> Bool {
-  slow = @inside.slow + @inside.unsure + @borderline.slow + @borderline.unsure
+  slow = @inside.slow + @inside.unsure + @borderline.slow + @borderline.unsure + @hidden
   is_enough(@inside.fast, slow, percent)
 }
 
 // The best case is the reverse. It takes at least one request to be within the limit.
 pub fn Evidence.is_enough_at_best(self, percent: Percent) -> Bool {
-  fast = @inside.fast + @inside.unsure + @borderline.fast + @borderline.unsure
+  fast = @inside.fast + @inside.unsure + @borderline.fast + @borderline.unsure + @hidden
   fast > 0 and is_enough(fast, @inside.slow, percent)
 }
 

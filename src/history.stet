@@ -164,7 +164,8 @@ pub proof fn gathered_verdict_is_true(
     :met => asked.size > 0 and is_met(asked, percent, limit)
     :missed => not is_met(asked, percent, limit)
     :no_requests => asked.size == 0
-    :undecided => evidence.inside.unsure > 0 or evidence.borderline.total() > 0
+    :undecided =>
+      evidence.inside.unsure > 0 or evidence.borderline.total() > 0 or evidence.hidden > 0
   }
 
   truth = truth_of(log, group, window)

@@ -73,14 +73,20 @@ pub proof fn merged_histogram_is_true(
 }
 
 // The true durations behind a Sample. The borderline ones are split by whether they were in the
-// period.
-pub spec data Truth { inside: List<Int>, borderline_in: List<Int>, borderline_out: List<Int> }
+// period, and the hidden ones all were.
+pub spec data Truth {
+  inside: List<Int>,
+  borderline_in: List<Int>,
+  borderline_out: List<Int>,
+  hidden: List<Int>,
+}
 
-pub spec fn Truth.in_period(self) -> [Int] { @inside + @borderline_in }
+pub spec fn Truth.in_period(self) -> [Int] { @inside + @borderline_in + @hidden }
 
 pub spec fn Truth.fits(self, sample: Sample) -> Bool {
   is_true_of(sample.inside, @inside)
     and is_true_of(sample.borderline, @borderline_in + @borderline_out)
+    and @hidden.size <= sample.hidden
 }
 
 pub proof fn percentile_is_within_bounds(
@@ -116,6 +122,7 @@ pub spec fn is_tally_of(tally: Tally, durations: [Int], limit: Int) -> Bool {
 pub spec fn Truth.fits_at(self, evidence: Evidence, limit: Int) -> Bool {
   is_tally_of(evidence.inside, @inside, limit)
     and is_tally_of(evidence.borderline, @borderline_in + @borderline_out, limit)
+    and @hidden.size <= evidence.hidden
 }
 
 // Verdicts add up the tallies of stored histograms, and don't merge the histograms themselves.
@@ -136,7 +143,8 @@ pub proof fn verdict_is_true(evidence: Evidence, truth: Truth, percent: Percent,
     :met => truth.in_period().size > 0 and is_met(truth.in_period(), percent, limit)
     :missed => not is_met(truth.in_period(), percent, limit)
     :no_requests => truth.in_period().size == 0
-    :undecided => evidence.inside.unsure > 0 or evidence.borderline.total() > 0
+    :undecided =>
+      evidence.inside.unsure > 0 or evidence.borderline.total() > 0 or evidence.hidden > 0
   }
 
   extremes_are_extreme(evidence, truth, percent, limit)
@@ -150,6 +158,13 @@ pub spec fn resolves(after: Tally, before: Tally) -> Bool {
     and after.slow >= before.slow
 }
 
+// What an edge at the limit does. It reveals no hidden request.
+spec fn resolves_posted(after: Evidence, before: Evidence) -> Bool {
+  resolves(after.inside, before.inside)
+    and resolves(after.borderline, before.borderline)
+    and after.hidden == before.hidden
+}
+
 pub proof fn edge_leaves_none_unsure(edges: [Edge], counts: [Count], at: Int) {
   require counts.size == edges.size + 1, are_rising(edges), 0 <= at < edges.size
   claim Histogram.from_edges(edges, counts).tally(edges[at]).unsure == 0
@@ -158,7 +173,7 @@ pub proof fn edge_leaves_none_unsure(edges: [Edge], counts: [Count], at: Int) {
 }
 
 pub proof fn advice_is_true(before: Evidence, after: Evidence, percent: Percent) {
-  require resolves(after.inside, before.inside), resolves(after.borderline, before.borderline)
+  require resolves_posted(after, before)
   claim if before.edge_effect(percent) == :settles {
     before.verdict(percent) == :undecided and after.verdict(percent) is :met | :missed
   }
@@ -166,25 +181,29 @@ pub proof fn advice_is_true(before: Evidence, after: Evidence, percent: Percent)
 
 // Advice doesn't promise too little either. It leaves out only what no such edge could decide.
 pub proof fn advice_misses_nothing(before: Evidence, after: Evidence, percent: Percent) {
-  require resolves(after.inside, before.inside), resolves(after.borderline, before.borderline)
+  require resolves_posted(after, before)
   claim if before.verdict(percent) == :undecided and after.verdict(percent) != :undecided {
     before.edge_effect(percent) != :no_help
   }
 }
 
-// And unless widening might lose the edge, it holds back a promise only if that could be broken.
+// And unless there's silence, or widening might lose the edge, it holds back a promise only if that
+// could be broken.
 pub proof fn advice_holds_nothing_back(before: Evidence, percent: Percent) {
   require before.inside.plus(before.borderline).total() returns _
-  claim if before.edge_effect(percent) == :may_settle and not before.may_lose_edge {
+  claim if before.edge_effect(percent) == :may_settle
+      and not before.may_lose_edge
+      and before.hidden == 0 {
     any after: Evidence {
-      resolves(after.inside, before.inside)
-        and resolves(after.borderline, before.borderline)
-        and after.verdict(percent) == :undecided
+      resolves_posted(after, before) and after.verdict(percent) == :undecided
     }
   }
 
-  if before.edge_effect(percent) != :may_settle or before.may_lose_edge { return }
+  if before.edge_effect(percent) != :may_settle or before.may_lose_edge or before.hidden > 0 {
+    return
+  }
+
   after = closest_call(before, percent)
-  prove resolves(after.inside, before.inside) and resolves(after.borderline, before.borderline)
+  prove resolves_posted(after, before)
   prove after.verdict(percent) == :undecided
 }

@@ -178,7 +178,7 @@ pub proof fn advised_edge_settles(
   percent: Percent,
   limit: Edge,
 ) {
-  require are_recut(recut, rows, limit)
+  require are_recut(recut, rows, limit), after.hidden == before.hidden
   require is_evidence_of(before, rows, window, limit), is_evidence_of(after, recut, window, limit)
   claim if before.edge_effect(percent) == :settles { after.verdict(percent) is :met | :missed }
 

@@ -10,6 +10,9 @@ pub data Sample {
 
   // Those of the slots that the period cuts through. Any of them may be in it, or none.
   borderline: Histogram = Histogram.empty(),
+
+  // The most requests that its silent minutes may hide. They may have had any durations.
+  hidden: Count = 0,
 }
 
 pub fn Sample.add(edit self, added: Histogram, is_inside: Bool) {
@@ -28,15 +31,15 @@ pub spec fn Sample.gained(self, before: Sample, added: Histogram, is_inside: Boo
 }
 
 pub fn Sample.fewest_requests(self) -> Count { @inside.total }
-pub fn Sample.most_requests(self) -> Count { @inside.total + @borderline.total }
+pub fn Sample.most_requests(self) -> Count { @inside.total + @borderline.total + @hidden }
 
 pub fn Sample.evidence(self, limit: Edge) -> Evidence {
-  Evidence { inside: @inside.tally(limit), borderline: @borderline.tally(limit) }
+  Evidence { inside: @inside.tally(limit), borderline: @borderline.tally(limit), hidden: @hidden }
 }
 
 // Returns the narrowest range that has to hold the percentile, or none if there were no requests.
 pub fn Sample.bounds(self, percent: Percent) -> Range? {
-  claim (result is none) == (@inside.total + @borderline.total == 0)
+  claim (result is none) == (@inside.total + @borderline.total + @hidden == 0)
   claim if result is some(range) {
     (range.up_to == no_upper_edge or @evidence(range.up_to).is_enough_at_worst(percent))
       and (range.above == no_lower_edge or not @evidence(range.above).is_enough_at_best(percent))

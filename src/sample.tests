@@ -125,8 +125,8 @@ test "an edge does what the advice says" (
   check_advice(requests, percent, limit, edge)
 }
 
-// A plain run draws few lists in which borderline requests make no difference.
-test "an edge at the limit does what the advice says, for every mix of a few requests" {
+// Returns each list of up to 4 requests that are within a limit of 1, straddle it or are over it.
+fn small_mixes() -> List<List<Counted>> {
   kinds = [false, true].flat_map(is_borderline => [
     Counted { above: 0, width: 1, is_borderline },
     Counted { above: 0, width: 2, is_borderline },
@@ -138,7 +138,12 @@ test "an edge at the limit does what the advice says, for every mix of a few req
     mixes = mixes.flat_map(mix => List.filled_by(5 - mix.size, n => mix + List.filled(n, kind)))
   }
 
-  for requests in mixes[1..] {
+  mixes
+}
+
+// A plain run draws few lists in which borderline requests make no difference.
+test "an edge at the limit does what the advice says, for every mix of a few requests" {
+  for requests in small_mixes()[1..] {
     for percent in [1, 25, 34, 50, 67, 75, 100] { check_advice(requests, percent, 1, 1) }
   }
 }
@@ -157,4 +162,49 @@ fn check_advice(requests: [Counted], percent: WholePercent, limit: Width, edge: 
     :may_settle => expect is_decided.has(true) and is_decided.has(false)
     :no_help => expect not is_decided.has(true)
   }
+}
+
+test "silence with no posted requests gives open bounds, and no verdict or advice" {
+  sample = Sample { hidden: each(1, 1 << 62) }
+  percent = each<Percent>(0.0001, 50, 100)
+  expect sample.bounds(percent) == range(no_lower_edge, no_upper_edge)
+  evidence = sample.evidence(each(0, highest_edge))
+  expect evidence.verdict(percent) == :undecided and evidence.edge_effect(percent) == :no_help
+}
+
+// It may not have happened, and may have been on either side of a limit of 1.
+const hidden_request = Counted { above: 0, width: 3, is_borderline: true }
+
+test "with silence, verdicts and advice fit every mix of a few posted and hidden requests" {
+  hidden = each(1, 2)
+  unseen = List.filled(hidden, hidden_request)
+  for requests in small_mixes() {
+    evidence = Sample { ..sample_of(requests), hidden }.evidence(1)
+    for percent in [1, 25, 34, 50, 67, 75, 100] {
+      verdict = plain_verdict(requests + unseen, percent, 1)
+      expect evidence.verdict(Percent(percent)) == verdict
+      could_help = verdict == :undecided
+        and recounts(requests, 1).any(it => plain_verdict(it + unseen, percent, 1) != :undecided)
+      expect evidence.edge_effect(Percent(percent))
+        == if could_help { :may_settle } else { :no_help }
+    }
+  }
+}
+
+test "with silence, both bounds can be reached" (
+  requests: FewCounted,
+  percent: WholePercent,
+  hidden: Width,
+) {
+  var choices: List<List<Int>> = [[]]
+  for took in [0, 3, no_upper_edge] {
+    choices =
+      choices.flat_map(it => List.filled_by(hidden + 1 - it.size, n => it + List.filled(n, took)))
+  }
+
+  values = placements(requests)
+    .flat_map(posted => choices.filter_map(it => nearest_rank(posted + it, percent)))
+  bounds = Sample { ..sample_of(requests), hidden }.bounds(Percent(percent))
+    else panic("there are requests")
+  expect values.min() == bounds.above + 1 and values.max() == bounds.up_to
 }

@@ -72,15 +72,15 @@ fn show_verdicts(_: Anyone, request: Request, question: Question) -> Verdicts {
 }
 
 fn verdict_view(goal: Goal, window: Period, evidence: Evidence) -> VerdictView {
-  Evidence { inside, borderline, may_lose_edge: _ } = evidence
+  Evidence { inside, borderline, hidden, may_lose_edge: _ } = evidence
   both = inside.plus(borderline)
   VerdictView {
     target: goal.name,
     from: window.from,
     to: window.to,
     verdict: evidence.verdict(goal.percentile),
-    requests: RequestCount { at_least: inside.total(), at_most: both.total() },
-    within_limit: RequestCount { at_least: inside.fast, at_most: both.fast + both.unsure },
+    requests: RequestCount { at_least: inside.total(), at_most: both.total() + hidden },
+    within_limit: RequestCount { at_least: inside.fast, at_most: both.fast + both.unsure + hidden },
   }
 }
 

@@ -174,6 +174,7 @@ spec fn truth_of(log: [Served], group: [Pattern], period: Period) -> Truth {
       log,
       each => each.is_found(group, period, false) and not period.has(each.at),
     ),
+    hidden: [],
   }
 }
 

@@ -70,11 +70,11 @@ proof fn extremes_are_extreme(evidence: Evidence, truth: Truth, percent: Percent
     evidence.is_enough_at_best(percent)
   }
 
-  Evidence { inside, borderline, may_lose_edge: _ } = evidence
+  Evidence { inside, borderline, hidden, may_lose_edge: _ } = evidence
   within = count_within(truth.in_period(), limit)
   over = truth.in_period().size - within
-  most_within = inside.fast + inside.unsure + borderline.fast + borderline.unsure
-  most_over = inside.slow + inside.unsure + borderline.slow + borderline.unsure
+  most_within = inside.fast + inside.unsure + borderline.fast + borderline.unsure + hidden
+  most_over = inside.slow + inside.unsure + borderline.slow + borderline.unsure + hidden
   faster_is_no_worse(inside.fast, most_over, within, over, percent)
   faster_is_no_worse(within, over, most_within, inside.slow, percent)
 }
@@ -101,7 +101,7 @@ spec fn with_fast(tally: Tally, found_fast: Int) -> Tally {
 spec fn closest_call(before: Evidence, percent: Percent) -> Evidence {
   require before.inside.plus(before.borderline).total() returns _
 
-  Evidence { inside, borderline, may_lose_edge: _ } = before
+  Evidence { inside, borderline, hidden: _, may_lose_edge: _ } = before
   maybe_fast = borderline.fast + borderline.unsure
   needed = ((inside.total() + maybe_fast) * percent.units).ceil_div(100 * 10_000) - maybe_fast
   divided = with_fast(inside, max(0, min(needed - inside.fast, inside.unsure)))
