@@ -16,11 +16,11 @@ pub data Suggestion {
 // The best suggestion is first.
 pub data Advice { undecided: Int, suggestions: List<Suggestion> }
 
-pub fn advise(state: State, targets: GoalsByGroup, windows: Windows) -> Advice {
+pub fn advise(state: State, targets: GoalsByGroup, windows: Windows, now: Moment) -> Advice {
   var undecided = 0, by_edge = Map<Edge, Suggestion>()
   for group, goals in targets {
     var helped = List<Goal>(), effects = List<List<EdgeEffect>>()
-    for at, by_window in review.evidence_by_window(state, group, goals, windows).by_goal {
+    for at, by_window in review.evidence_by_window(state, group, goals, windows, now).by_goal {
       goal = goals[at]
       undecided += by_window.count(evidence => evidence.verdict(goal.percentile) == :undecided)
       found = by_window.map(evidence => evidence.edge_effect(goal.percentile))

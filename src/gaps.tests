@@ -1,12 +1,13 @@
 // Examples of silence, on the real server.
-import server/scenarios { day, move_clock, power_loss, start, wait }
-import ./scenes { get, post, set_entry, set_target, span, with_server, yesterday }
+import server/scenarios { anonymous, day, move_clock, power_loss, start, wait }
+import ./scenes { get, post, set_entry, set_target, span, verdicts, with_server, yesterday }
 
 with scenarios
 
 fn during(from: Str, to: Str) -> Text { "from={yesterday(from)}&to={yesterday(to)}&server=web-*" }
 
 const ten_minutes = during("10:00", "10:10")
+const whole_day = "from=2027-02-28T00:00:00Z&to=2027-03-01T00:00:00Z&server=web-*"
 const cut_minutes = "from=2027-02-28T10:05:30Z&to=2027-02-28T10:06:30Z&server=web-*"
 
 fn set_web_2(max_per_minute: Int) -> Int {
@@ -39,6 +40,16 @@ fn gaps(query: Str) -> (Int, List<Text>) {
   (found.silent_minutes, texts.map(it => it.replace("2027-02-28T", "").replace(":00.000Z", "")))
 }
 
+// Returns the silent minutes, and the fewest and most requests, that percentiles are given with.
+fn counts(query: Str) -> (Int, Int, Int) {
+  reply = get("/percentiles?{query}&p=50")
+  (
+    reply.int_at("silent_minutes"),
+    reply.int_at("requests.at_least"),
+    reply.int_at("requests.at_most"),
+  )
+}
+
 test "a gap is listed once, with the whole of each minute that the period overlaps" {
   with_silent_server(() => {
     expect get("/gaps?{ten_minutes}").body
@@ -65,18 +76,22 @@ test "gaps are joined across spans that touch, and are in order of server and th
 
 test "folds and restarts leave a gap as it was, and a late post of zeros divides it" {
   with_silent_server(() => {
-    wait(2 * day)
-    expect gaps(ten_minutes) == (5, ["web-2 10:05 10:10"])
+    for days in [2, 60] {
+      wait(days * day)
+      if days == 60 {
+        power_loss()
+        start([])
+      }
 
-    wait(60 * day)
-    power_loss()
-    start([])
-    expect gaps(ten_minutes) == (5, ["web-2 10:05 10:10"])
+      expect gaps(ten_minutes) == (5, ["web-2 10:05 10:10"])
+      expect counts(ten_minutes) == (5, 0, 1150) and counts(whole_day) == (5, 1050, 1150)
+    }
 
     for pause in [0s, 2m] {
       expect post("web-2", yesterday("10:07"), "[100,500]", "[0,0,0]").status() == 201
       wait(pause)
       expect gaps(ten_minutes) == (4, ["web-2 10:05 10:07", "web-2 10:08 10:10"])
+      expect counts(whole_day) == (4, 1050, 1130)
     }
   })
 }
@@ -100,5 +115,69 @@ test "a server that has never posted is silent in each minute that has ended" {
 
     always = "from=-016298-09-08T13:14:56.576512Z&to=%2B020237-04-25T10:45:03.423488Z"
     expect gaps("{always}&server=db").1 == ["db 2000-01-01T00:00 2027-03-01T12:00"]
+  })
+}
+
+test "percentiles allow for what silence may hide, and the histogram shows only what was posted" {
+  with_silent_server(() => {
+    for query in [ten_minutes, "{ten_minutes}&server=web-2"] {
+      expect counts(query) == (5, 1050, 1150)
+      expect get("/percentiles?{query}&p=50&p=90&p=95").json_at("percentiles")
+        == `[{"percentile":50,"above_ms":null,"up_to_ms":100},`
+          + `{"percentile":90,"above_ms":null,"up_to_ms":500},`
+          + `{"percentile":95,"above_ms":100,"up_to_ms":null}]`
+    }
+
+    expect counts(cut_minutes) == (2, 0, 240) and counts(during("10:00", "10:05")) == (0, 550, 550)
+    expect get("/histogram?{ten_minutes}").json_at("requests") == `{"at_least":1050,"at_most":1050}`
+  })
+}
+
+test "a verdict stands only if the hidden requests are too few to change it" {
+  with_silent_server(() => {
+    expect get("/verdicts?{ten_minutes}&target=web").json_at("verdicts.0")
+      == `{"target":"web","from":"2027-02-28T10:00:00.000Z","to":"2027-02-28T10:10:00.000Z",`
+        + `"verdict":"undecided","requests":{"at_least":1050,"at_most":1150},`
+        + `"within_limit":{"at_least":1050,"at_most":1150},"silent_minutes":5}`
+
+    tight = get("/verdicts?{ten_minutes}&target=tight")
+    expect tight.text_at("verdicts.0.verdict") == "missed"
+    expect tight.json_at("verdicts.0.within_limit") == `{"at_least":940,"at_most":1040}`
+
+    by_minute = get("/verdicts?{ten_minutes}&target=web&per=minute")
+    for n in 0..10 {
+      expect by_minute.text_at("verdicts.{n}.verdict") == if n < 5 { "met" } else { "undecided" }
+      expect by_minute.int_at("verdicts.{n}.silent_minutes") == if n < 5 { 0 } else { 1 }
+    }
+
+    expect set_web_2(11) == 200 and verdicts("{ten_minutes}&target=web") == "met"
+    expect set_web_2(12) == 200 and verdicts("{ten_minutes}&target=web") == "undecided"
+  })
+}
+
+test "advice never promises to settle a window with silence" {
+  path = "/advice?{ten_minutes}&target=mid"
+  names = `"targets":["mid"],"servers":["web-1","web-2"]}]}`
+  with_silent_server(() => {
+    expect get(path).body
+      == `{"undecided":1,"edges":[{"edge_ms":300,"settles":0,"may_settle":1,` + names
+    expect set_web_2(1000) == 200 and get(path).body == `{"undecided":1,"edges":[]}`
+    expect anonymous().delete("/roster/web-2").status() == 204
+    expect get(path).body
+      == `{"undecided":1,"edges":[{"edge_ms":300,"settles":1,"may_settle":0,` + names
+  })
+}
+
+test "a year of silence alone names no server, and decides nothing" {
+  with_silent_server(() => {
+    set_db()
+    expect get("/percentiles?{db_in_2001}&p=50").body
+      == `{"servers":[],"requests":{"at_least":0,"at_most":5256000},`
+        + `"percentiles":[{"percentile":50,"above_ms":null,"up_to_ms":null}],`
+        + `"silent_minutes":525600}`
+
+    _ = set_target("db", "50", "100", `["db"]`)
+    expect verdicts("{db_in_2001}&target=db") == "undecided"
+    expect get("/advice?{db_in_2001}&target=db").body == `{"undecided":1,"edges":[]}`
   })
 }

@@ -233,7 +233,7 @@ test "a target is met or missed only if the straddling requests can't change tha
     expect get("/verdicts?{morning}").json_at("verdicts.0")
       == `{"target":"web","from":"2027-03-01T00:00:00.000Z","to":"2027-03-01T12:00:00.000Z",`
         + `"verdict":"undecided","requests":{"at_least":300,"at_most":300},`
-        + `"within_limit":{"at_least":179,"at_most":279}}`
+        + `"within_limit":{"at_least":179,"at_most":279},"silent_minutes":0}`
   })
 }
 

@@ -10,6 +10,7 @@ import ./numbers
 import ./names { Group, Pattern }
 import ./rows { is_sample_of }
 import ./sample { Sample }
+import ./silence { silence_by_window }
 import ./state { Row, State, Visited, database }
 
 pub fn add_routes(edit router: http.Router<()>) {
@@ -101,14 +102,23 @@ data Percentiles is Json {
   servers: List<Text>,
   requests: RequestCount,
   percentiles: List<BoundsView>,
+  silent_minutes: Count,
 }
 
 fn show_percentiles(_: Anyone, request: Request, query: PercentilesQuery) -> Percentiles {
   period = inputs.period(query.from, query.to)
+  now = Clock.now()
   database.read(request, state => {
-    Findings { sample, servers, rows: _ } = gather(state, query.server, period)
+    Findings { sample: posted, servers, rows: _ } = gather(state, query.server, period)
+    silent = silence_by_window(state, query.server, [period], now)[0]
+    sample = Sample { ..posted, hidden: silent.hidden }
     percentiles = query.p.filter_map(percent => bounds_view(sample, percent))
-    Percentiles { servers, requests: request_count(sample), percentiles }
+    Percentiles {
+      servers,
+      requests: request_count(sample),
+      percentiles,
+      silent_minutes: silent.minutes,
+    }
   })
 }
 

@@ -6,14 +6,16 @@ import ./evidence { Evidence, Percent }
 import ./histogram { Edge, Histogram }
 import ./names { Group, Pattern }
 import ./rows { evidence_gains_row, is_evidence_of, overlapping }
+import ./silence { Silence, silence_by_window }
 import ./state { Row, State, Visited }
 
 // A target apart from its group, which it may share with others.
 pub data Goal { name: Text, percentile: Percent, limit: Edge }
 pub type GoalsByGroup = Map<Group, List<Goal>>
 
-// Each goal's evidence for each window, and for proofs, the rows that any window overlaps.
-pub data Review { by_goal: List<List<Evidence>>, rows: Visited }
+// Each goal's evidence for each window, each window's silence, and for proofs, the rows that any
+// window overlaps.
+pub data Review { by_goal: List<List<Evidence>>, silences: List<Silence>, rows: Visited }
 
 // Reading the rows is most of the work, so it's done once for all of a group's goals.
 pub fn evidence_by_window(
@@ -21,6 +23,7 @@ pub fn evidence_by_window(
   group: [Pattern],
   goals: [Goal],
   windows: Windows,
+  now: Moment,
 ) -> Review {
   claim if state.keeps_key_order() {
     every window in windows { state.finds(overlapping(result.rows, window), group, window) }
@@ -28,7 +31,8 @@ pub fn evidence_by_window(
 
   claim are_reviews_of(result.by_goal, result.rows, windows, goals)
 
-  var by_goal = List.filled(goals.size, List.filled(windows.size, Evidence {}))
+  silences = silence_by_window(state, group, windows, now)
+  var by_goal = List.filled(goals.size, silences.map(it => Evidence { hidden: it.hidden }))
   spec var seen: [Row] = []
   prove are_reviews_of(by_goal, seen, windows, goals)  // This stays true after each row.
   period = whole(windows)
@@ -43,7 +47,7 @@ pub fn evidence_by_window(
 
   prove seen == visited
   proof finds_each_window(state, visited, group, period, windows)
-  Review { by_goal, rows: visited }
+  Review { by_goal, silences, rows: visited }
 }
 
 pub spec fn are_reviews_of(

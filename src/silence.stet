@@ -1,7 +1,10 @@
 // Finds the minutes in which a server should have posted, and didn't.
-import ./calendar { Grain, Period }
+import ./calendar { Grain, Period, Windows, whole }
+import ./histogram { Count }
 import ./minutes { Minutes, Run, minute_of, minutes_per_day, start_of }
-import ./state { SlotKey, State }
+import ./names { Pattern }
+import ./overlaps { Overlaps }
+import ./state { SlotKey, State, servers_in }
 
 // Returns the server's silent minutes that overlap the period. Only what it posted is read, so the
 // length of a silence costs nothing.
@@ -36,4 +39,27 @@ fn remove_unfolded(edit silent: Minutes, state: State, server: Str, searched: Ru
     minute = minute_of(key.2)
     silent.remove(Run { from: minute, to: minute + 1 })
   }
+}
+
+// How many minutes were silent, over all of a group's servers, and the most requests that they
+// hide.
+pub data Silence { minutes: Count, hidden: Count }
+
+pub fn silence_by_window(
+  state: State,
+  group: [Pattern],
+  windows: Windows,
+  now: Moment,
+) -> List<Silence> {
+  var silent = Overlaps(windows), hidden = Overlaps(windows)
+  for server in servers_in(state.roster, group) {
+    duty = state.roster.get(server) else panic("it's on the roster")
+    for run in silent_minutes(state, server, whole(windows), now).runs {
+      silent.add(run, 1)
+      hidden.add(run, duty.max_per_minute)
+    }
+  }
+
+  (counts, most) = (silent.totals(), hidden.totals())
+  List.filled_by(windows.size, at => Silence { minutes: counts[at], hidden: most[at] })
 }

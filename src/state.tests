@@ -55,7 +55,7 @@ test "advice names a server whose hour is folded, when another's minute isn't ye
   targets[["*"]] = [Goal { name: "median", percentile: 50, limit: 20 }]
   windows = Period { from: Moment.epoch(), to: minute.end() }.split(:minute, 2)
     else panic("it has two minutes")
-  advised = advice.advise(state, targets, windows).suggestions[0]
+  advised = advice.advise(state, targets, windows, now: minute.end()).suggestions[0]
   expect advised.may_settle == 1 and advised.servers.keys() == ["a", "b"]
 }
 

@@ -6,6 +6,7 @@ import server/verbs { Verbs }
 import ./advice
 import ./calendar { Grain, Period, Windows }
 import ./evidence { Evidence, Verdict }
+import ./histogram { Count }
 import ./inputs { invalid }
 import ./numbers
 import ./reports { RequestCount }
@@ -50,18 +51,21 @@ data VerdictView {
   verdict: Verdict,
   requests: RequestCount,
   within_limit: RequestCount,
+  silent_minutes: Count,
 }
 
 data Verdicts is Json { verdicts: List<VerdictView> }
 
 fn show_verdicts(_: Anyone, request: Request, question: Question) -> Verdicts {
+  now = Clock.now()
   database.read(request, state => {
     Scope { targets, windows } = question.scope(state)
     var verdicts = List<VerdictView>()
     for group, goals in targets {
-      for at, by_window in review.evidence_by_window(state, group, goals, windows).by_goal {
+      found = review.evidence_by_window(state, group, goals, windows, now)
+      for at, by_window in found.by_goal {
         for n, evidence in by_window {
-          verdicts.push(verdict_view(goals[at], windows[n], evidence))
+          verdicts.push(verdict_view(goals[at], windows[n], evidence, found.silences[n].minutes))
         }
       }
     }
@@ -71,7 +75,12 @@ fn show_verdicts(_: Anyone, request: Request, question: Question) -> Verdicts {
   })
 }
 
-fn verdict_view(goal: Goal, window: Period, evidence: Evidence) -> VerdictView {
+fn verdict_view(
+  goal: Goal,
+  window: Period,
+  evidence: Evidence,
+  silent_minutes: Count,
+) -> VerdictView {
   Evidence { inside, borderline, hidden, may_lose_edge: _ } = evidence
   both = inside.plus(borderline)
   VerdictView {
@@ -81,6 +90,7 @@ fn verdict_view(goal: Goal, window: Period, evidence: Evidence) -> VerdictView {
     verdict: evidence.verdict(goal.percentile),
     requests: RequestCount { at_least: inside.total(), at_most: both.total() + hidden },
     within_limit: RequestCount { at_least: inside.fast, at_most: both.fast + both.unsure + hidden },
+    silent_minutes,
   }
 }
 
@@ -95,9 +105,10 @@ data EdgeView {
 data AdviceView is Json { undecided: Int, edges: List<EdgeView> }
 
 fn show_advice(_: Anyone, request: Request, question: Question) -> AdviceView {
+  now = Clock.now()
   database.read(request, state => {
     Scope { targets, windows } = question.scope(state)
-    advised = advice.advise(state, targets, windows)
+    advised = advice.advise(state, targets, windows, now)
     edges = advised.suggestions.map(suggestion => EdgeView {
       edge_ms: numbers.edge_json(suggestion.edge),
       settles: suggestion.settles,
