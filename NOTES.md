@@ -40,4 +40,4 @@ None.
 - Any accepted post ends its minute's silence, even one of all zeros, a late one, or one made before the server was on the roster.
 - A silent minute that a period or window only overlaps counts whole, and once. Gaps are ordered by server and then time, and a server's consecutive minutes make one gap, even across spans.
 - A window with silence never counts as `settles`. It counts as `may_settle` just if the posted requests could divide around the edge so as to decide it.
-- Silence adds nobody to a list of `servers`, and changes nothing in `/histogram` or `/servers`.
+- A post of all zeros puts its server among the `servers` of a histogram or of percentiles. Silence adds nobody to any such list, and changes nothing in `/histogram` or `/servers`.

@@ -2,8 +2,8 @@
 // to be just what the model works out from the requests' buckets, and true of the requests
 // themselves. The model shares no code with the server.
 import json { Json }
-import server/scenarios { day, power_loss, start, wait }
-import ./scenes { get, post_durations, set_target, with_server }
+import server/scenarios { anonymous, day, power_loss, start, wait }
+import ./scenes { get, post_durations, set_entry, set_target, with_server }
 
 with scenarios
 
@@ -51,12 +51,56 @@ fn Per.around(self, second: Int) -> Span {
   Span { from, to: from + @seconds }
 }
 
+// Roster entries, whose spans are in seconds.
+table Entry | most: Size | spans: [(Int, Int)] {
+  brief     | 3          | [(120, 180)]
+  touching  | 1          | [(-60, 0), (0, 180)]
+  scattered | 1          | [(-3660, -3600), (3540, 3720), (86_340, 86_460)]
+}
+
 data Served { host: Host, second: Int, took: Int }
-data Model { served: List<Served> = [], days_on: Int = 0 }
+
+data Model {
+  served: List<Served> = [],
+  posted: List<(Host, Int)> = [],  // with the second that each minute starts at
+  roster: Map<Host, Entry> = Map(),
+  days_on: Int = 0,
+}
+
+fn Model.now(self) -> Int { @days_on * 86_400 + 9 * 3600 }
+
+data Silent { host: Host, start: Int, most: Size }
+
+fn Model.silent(self, group: Group, span: Span) -> List<Silent> {
+  var silent = List<Silent>()
+  for host in group.hosts {
+    entry = @roster.get(host) else continue
+    for (from, to) in entry.spans {
+      for begins in from..to by 60 {
+        is_asked = span.from < begins + 60 and begins < span.to
+        if is_asked and begins + 60 <= @now() and not @posted.has((host, begins)) {
+          silent.push(Silent { host, start: begins, most: entry.most })
+        }
+      }
+    }
+  }
+
+  silent
+}
+
+// The requests that it really had, which the server never hears of.
+fn Silent.served(self) -> List<Served> {
+  seed = @start / 60 + Int(@host)
+  List.filled_by(seed.floor_mod(@most + 1), n => Served {
+    host: @host,
+    second: @start + 29 * n,
+    took: (seed + n * 3).floor_mod(8),
+  })
+}
 
 // Returns the slot that a request is stored in by now.
 fn Model.slot(self, second: Int) -> Span {
-  now = @days_on * 86_400 + 9 * 3600
+  now = @now()
   if now >= Per.day.around(second).to + 60 * 86_400 { return Per.day.around(second) }
   if now >= Per.hour.around(second).to + 2 * 86_400 { return Per.hour.around(second) }
   Per.minute.around(second)
@@ -67,10 +111,18 @@ const open_below = -1
 const open_above = 99
 
 // What the server can know of a request that may be in a period.
-data Known { host: Host, above: Int, up_to: Int, is_borderline: Bool }
+data Known { host: Host, above: Int, up_to: Int, is_borderline: Bool, is_hidden: Bool = false }
 
 fn Model.known(self, group: Group, span: Span) -> List<Known> {
-  @served.filter_map(request => {
+  hidden = @silent(group, span).flat_map(it => List.filled(it.most, Known {
+    host: it.host,
+    above: open_below,
+    up_to: open_above,
+    is_borderline: true,
+    is_hidden: true,
+  }))
+
+  hidden + @served.filter_map(request => {
     slot = @slot(request.second)
     if slot.to <= span.from or span.to <= slot.from or not group.hosts.has(request.host) {
       return none
@@ -91,7 +143,8 @@ fn nearest_rank(durations: [Int], percent: Int) -> Int? {
 }
 
 fn Model.true_percentile(self, group: Group, span: Span, percent: Int) -> Int? {
-  asked = @served.filter(it => group.hosts.has(it.host) and span.from <= it.second < span.to)
+  served = @served + @silent(group, span).flat_map(it => it.served())
+  asked = served.filter(it => group.hosts.has(it.host) and span.from <= it.second < span.to)
   nearest_rank(asked.map(it => it.took), percent)
 }
 
@@ -130,32 +183,68 @@ fn count_of(known: [Known]) -> Count {
 }
 
 fn names_of(known: [Known]) -> List<Text> {
-  Host.all.filter(host => known.any(it => it.host == host)).map(host => "{host.name}")
+  Host.all
+    .filter(host => known.any(it => it.host == host and not it.is_hidden))
+    .map(host => "{host.name}")
+}
+
+// A server is listed for any post, even one of all zeros.
+fn Model.posters(self, group: Group, span: Span) -> List<Text> {
+  found = @posted.filter(it => @slot(it.1).from < span.to and span.from < @slot(it.1).to)
+  group.hosts.filter(host => found.any(it => it.0 == host)).map(host => "{host.name}")
 }
 
 data Bounds { above_ms: Int?, up_to_ms: Int? }
-data Percentiles is Json { servers: List<Text>, requests: Count, percentiles: List<Bounds> }
+
+data Percentiles is Json {
+  servers: List<Text>,
+  requests: Count,
+  percentiles: List<Bounds>,
+  silent_minutes: Int,
+}
+
 data Bucket { above_ms: Int?, up_to_ms: Int?, count: Size }
 data Merged is Json { buckets: List<Bucket>, borderline_buckets: List<Bucket> }
+
+data Gap { server: Host, from: Moment, to: Moment }
+data Gaps is Json { silent_minutes: Int, gaps: List<Gap> }
+
+fn gaps_of(silent: [Silent]) -> Gaps {
+  var gaps = List<Gap>()
+  for each in silent {
+    (from, to) = (time_of(each.start), time_of(each.start + 60))
+    if gaps.last() is some(last) and last.server == each.host and last.to == from {
+      gaps[gaps.size - 1].to = to
+    } else {
+      gaps.push(Gap { server: each.host, from, to })
+    }
+  }
+
+  Gaps { silent_minutes: silent.size, gaps }
+}
 
 fn closed(above: Int?, up_to: Int?) -> (Int, Int) { (above else open_below, up_to else open_above) }
 
 fn Model.check_group(self, group: Group, span: Span) {
   query = "{span.query()}&server={group.patterns.join("&server=")}"
+  silent = @silent(group, span)
+  expect json.decode<Gaps>(get("/gaps?{query}").body) == gaps_of(silent)
+
   known = @known(group, span)
   merged = json.decode<Merged>(get("/histogram?{query}").body)
   for is_borderline in [false, true] {
     buckets = if is_borderline { merged.borderline_buckets } else { merged.buckets }
     expect buckets.flat_map(it => List.filled(it.count, closed(it.above_ms, it.up_to_ms)))
       == known
-        .filter(it => it.is_borderline == is_borderline)
+        .filter(it => it.is_borderline == is_borderline and not it.is_hidden)
         .map(it => (it.above, it.up_to))
         .sorted()
   }
 
   asked = percents.map(percent => "&p={percent}").join("")
   reply = json.decode<Percentiles>(get("/percentiles?{query}{asked}").body)
-  expect reply.servers == names_of(known) and reply.requests == count_of(known)
+  expect reply.servers == @posters(group, span) and reply.requests == count_of(known)
+  expect reply.silent_minutes == silent.size
   given = reply.percentiles.map(it => closed(it.above_ms, it.up_to_ms))
   expect given == percents.filter_map(percent => bounds(known, percent))
   for at, percent in percents {
@@ -182,6 +271,7 @@ data Judged {
   verdict: Verdict,
   requests: Count,
   within_limit: Count,
+  silent_minutes: Int,
 }
 
 data Verdicts is Json { verdicts: List<Judged> }
@@ -202,6 +292,7 @@ fn Model.check_verdicts(self, query: Str, windows: [Span]) {
         at_least: known.count(it => not it.is_borderline and it.up_to <= goal.limit),
         at_most: known.count(it => it.above < goal.limit),
       },
+      silent_minutes: @silent(goal.group, window).size,
     }
 
     truth: Verdict = match @true_percentile(goal.group, window, goal.percent) {
@@ -223,7 +314,7 @@ data Edge {
 
 data Advice is Json { undecided: Int, edges: List<Edge> }
 
-fn Known.straddles(self, limit: Int) -> Bool { @above < limit < @up_to }
+fn Known.straddles(self, limit: Int) -> Bool { not @is_hidden and @above < limit < @up_to }
 
 // Returns each way that an edge at the limit could have divided the requests that straddle it. All
 // that matters is how many of them it would have shown to be fast.
@@ -253,7 +344,12 @@ fn Model.advice(self, windows: [Span]) -> Advice {
         advice.undecided += 1
         is_decided = is_decided_with_edge(known, goal)
         if not is_decided.has(true) { continue }
-        if is_decided.has(false) { edge.may_settle += 1 } else { edge.settles += 1 }
+        if is_decided.has(false) or known.any(it => it.is_hidden) {
+          edge.may_settle += 1
+        } else {
+          edge.settles += 1
+        }
+
         edge.targets.push_unique(goal)
         straddling.extend(known.filter(it => it.straddles(limit)))
       }
@@ -282,7 +378,16 @@ fn Model.check(self, span: Span) {
 
 type Instant = Int where 0 <= it < instants.size
 type Took = Int where 0 <= it <= 6
-type Action = serve(Host, Instant, Took, Took) | wait_days | wait_months | crash
+
+type Action =
+  | serve(Host, Instant, Took, Took)
+  | post_zeros(Host, Instant)
+  | enlist(Host, Entry)
+  | discharge(Host)
+  | wait_days
+  | wait_months
+  | crash
+
 type Actions = List<Action> where it.size <= 12
 
 // Sets the targets on a new server.
@@ -295,13 +400,27 @@ fn Model.begin() -> Model {
   Model {}
 }
 
+fn Model.post(edit self, host: Host, second: Int, durations: [Int]) {
+  minute = Per.minute.around(second).from
+  post_durations(host.name, "{time_of(minute)}", host.edges, durations)
+  @posted.push((host, minute))
+  for took in durations { @served.push(Served { host, second, took }) }
+}
+
 fn Model.act(edit self, action: Action) {
   match action {
-    :serve(host, instant, first, other) => {
-      second = instants[instant]
-      minute = time_of(Per.minute.around(second).from)
-      post_durations(host.name, "{minute}", host.edges, [first, other])
-      for took in [first, other] { @served.push(Served { host, second, took }) }
+    :serve(host, instant, first, other) => @post(host, instants[instant], [first, other])
+    :post_zeros(host, instant) => @post(host, instants[instant], [])
+    :enlist(host, entry) => {
+      spans =
+        entry.spans.map(((from, to)) => "\{\"from\":\"{time_of(from)}\",\"to\":\"{time_of(to)}\"}")
+      status = if @roster.has(host) { 200 } else { 201 }
+      expect set_entry(host.name, entry.most, spans).status() == status
+      @roster[host] = entry
+    }
+    :discharge(host) => {
+      status = if @roster.swap_remove(host) is none { 404 } else { 204 }
+      expect anonymous().delete("/roster/{host.name}").status() == status
     }
     :wait_days | :wait_months => {
       days = if action == :wait_days { 2 } else { 60 }
@@ -340,6 +459,7 @@ test "the answers fit for every period, at each stage of folding" {
 
   // The rows are minutes, then minutes and hours, then hours and days, and then days.
   waits = each<[Action]>([], [:wait_days], [:wait_months], [:wait_months, :wait_days])
+  has_roster = each(false, true)
   with_server(() => {
     var model = Model.begin()
     for at in 0..instants.size {
@@ -348,6 +468,10 @@ test "the answers fit for every period, at each stage of folding" {
           model.act(:serve(host, at, (at * 3 + n) % 7, (at * at + 2 * n) % 7))
         }
       }
+    }
+
+    if has_roster {
+      for n, host in Host.all { model.act(:enlist(host, Entry.all[n])) }
     }
 
     for action in waits { model.act(action) }
