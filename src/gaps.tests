@@ -1,5 +1,6 @@
 // Examples of silence, on the real server.
-import server/scenarios { anonymous, day, move_clock, power_loss, start, wait }
+import server/scenarios { anonymous, day, move_clock, power_loss, start, wait, write_file }
+import ./main
 import ./scenes { get, post, set_entry, set_target, span, verdicts, with_server, yesterday }
 
 with scenarios
@@ -179,5 +180,40 @@ test "a year of silence alone names no server, and decides nothing" {
     _ = set_target("db", "50", "100", `["db"]`)
     expect verdicts("{db_in_2001}&target=db") == "undecided"
     expect get("/advice?{db_in_2001}&target=db").body == `{"undecided":1,"edges":[]}`
+  })
+}
+
+// The last build without a roster saved these. They have the posts of `with_silent_server`, and the
+// same ones for 2027-01-05, which it had folded into their hour.
+const old_files = embed "before_roster/"
+
+fn with_old_data(scene: fn()) {
+  scenarios.run(main.main, autostart: false, () => {
+    for (name, contents) in old_files { write_file("data/{name}", contents) }
+    start([])
+    scene()
+  })
+}
+
+test "minutes that were saved unfolded count as posted, and still do once they're folded" {
+  with_old_data(() => {
+    expect set_web_2(20) == 201
+    expect gaps(ten_minutes) == (5, ["web-2 10:05 10:10"])
+      and counts(ten_minutes) == (5, 1050, 1150)
+    wait(2 * day)
+    expect gaps(ten_minutes) == (5, ["web-2 10:05 10:10"]) and counts(ten_minutes) == (5, 0, 1150)
+  })
+}
+
+test "in an hour that was saved folded, a minute is silent until a new post names it" {
+  hour = "from=2027-01-05T10:00:00Z&to=2027-01-05T11:00:00Z&server=web-*"
+  with_old_data(() => {
+    _ = set_entry("web-2", 20, [`{"from":"2027-01-05T10:00:00Z","to":"2027-01-05T10:10:00Z"}`])
+    expect gaps(hour) == (10, ["web-2 2027-01-05T10:00 2027-01-05T10:10"])
+    expect counts(hour) == (10, 1050, 1250)
+
+    _ = post("web-2", "2027-01-05T10:00:00Z", "[]", "[0]")
+    wait(2m)
+    expect gaps(hour) == (9, ["web-2 2027-01-05T10:01 2027-01-05T10:10"])
   })
 }
