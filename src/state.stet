@@ -143,6 +143,8 @@ fn State.add_folded_minute(edit self, server: Str, minute: Int) {
   of_day = minute.floor_mod(minutes_per_day)
   var folded: Minutes = @folded_minutes.get(key) else Minutes.empty()
   folded.add(Run { from: of_day, to: of_day + 1 })
+
+  // allow(slow-guard): a day has at most 720 runs, and saving it goes through them anyway.
   @folded_minutes.put(key, folded)
 }
 
