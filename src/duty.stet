@@ -26,10 +26,23 @@ pub type PerMinute = Int where 1 <= it <= 10_000_000
 
 pub data Duty { max_per_minute: PerMinute, spans: Spans }
 
-// Returns those of the minutes that are in any span.
+pub spec fn Span.has(self, minute: Int) -> Bool {
+  minute_of(@from) <= minute and if @to is some(end) { minute < minute_of(end) } else { true }
+}
+
+pub spec fn Duty.has(self, minute: Int) -> Bool {
+  any span in @spans { span.has(minute) }
+}
+
 pub fn Duty.minutes_in(self, asked: Run) -> Minutes {
+  claim every minute: Int { result.has(minute) == (asked.has(minute) and @has(minute)) }
+
   var on_duty = Minutes.empty()
-  for span in @spans {
+  for at, span in @spans {
+    invariant every minute: Int {
+      on_duty.has(minute) == (asked.has(minute) and any done in @spans[..at] { done.has(minute) })
+    }
+
     to = if span.to is some(end) { minute_of(end) } else { asked.to }
     on_duty.add(Run { from: minute_of(span.from), to }.within(asked))
   }

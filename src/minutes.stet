@@ -11,8 +11,16 @@ pub fn start_of(minute: Int) -> Moment { Moment.epoch() + 1m * minute }
 // The minutes from `from` on, and before `to`. There are none unless `to` is later.
 pub data Run { from: Int, to: Int }
 
+pub spec fn Run.has(self, minute: Int) -> Bool { @from <= minute < @to }
+
 // The minutes that share any time with the period.
 pub fn Run.around(period: Period) -> Run {
+  claim every minute: Int {
+    result.has(minute)
+      == (minute * 60_000_000 < period.to.micros()
+        and period.from.micros() < (minute + 1) * 60_000_000)
+  }
+
   Run { from: minute_of(period.from), to: minute_of(period.to - 1us) + 1 }
 }
 
@@ -22,6 +30,8 @@ pub fn Run.within(self, other: Run) -> Run {
 
 // The runs are in order. None is empty, and no two touch.
 pub type Minutes { pub readonly runs: List<Run> = [] }
+  claim every run in @runs { run.from < run.to }
+  claim every at in 1..@runs.size { @runs[at - 1].to < @runs[at].from }
 
 pub Minutes is store.Row
 
@@ -29,9 +39,22 @@ pub Minutes is store.Row
 pub type DayMinutes = Minutes
   where every run in it.runs { 0 <= run.from and run.to <= minutes_per_day }
 
+pub spec fn Minutes.has(self, minute: Int) -> Bool {
+  any run in @runs { run.has(minute) }
+}
+
+pub proof fn runs_are_in_order(minutes: Minutes) {
+  claim every later in 0..minutes.runs.size {
+    every at in 0..later { minutes.runs[at].to < minutes.runs[later].from }
+  }
+}
+
 pub fn Minutes.empty() -> Minutes { Minutes {} }
 
 pub fn Minutes.add(edit self, run: Run) {
+  claim every minute: Int { @has(minute) == ((old self).has(minute) or run.has(minute)) }
+
+  proof runs_are_in_order(self)
   if run.to <= run.from { return }
   first = @runs.partition_point(each => each.to < run.from)
   end = @runs.partition_point(each => each.from <= run.to)
@@ -44,6 +67,11 @@ pub fn Minutes.add(edit self, run: Run) {
 }
 
 pub fn Minutes.remove(edit self, run: Run) {
+  claim every minute: Int {
+    @has(minute) == ((old self).has(minute) and not run.has(minute))
+  }
+
+  proof runs_are_in_order(self)
   if run.to <= run.from { return }
   first = @runs.partition_point(each => each.to <= run.from)
   end = @runs.partition_point(each => each.from < run.to)
@@ -53,4 +81,23 @@ pub fn Minutes.remove(edit self, run: Run) {
   if @runs[first].from < run.from { left.push(Run { from: @runs[first].from, to: run.from }) }
   if run.to < @runs[end - 1].to { left.push(Run { from: run.to, to: @runs[end - 1].to }) }
   @runs.replace_range(first, end, left)
+}
+
+pub fn Minutes.remove_of_day(edit self, removed: DayMinutes, day: Int) {
+  claim every minute: Int {
+    is_removed =
+      minute.floor_div(minutes_per_day) == day and removed.has(minute.floor_mod(minutes_per_day))
+    @has(minute) == ((old self).has(minute) and not is_removed)
+  }
+
+  midnight = day * minutes_per_day
+  for at, run in removed.runs {
+    invariant every minute: Int {
+      @has(minute)
+        == ((old self).has(minute)
+          and every done in removed.runs[..at] { not done.has(minute - midnight) })
+    }
+
+    @remove(Run { from: midnight + run.from, to: midnight + run.to })
+  }
 }

@@ -4,16 +4,31 @@ import ./histogram { Count }
 import ./minutes { Minutes, Run, minute_of, minutes_per_day, start_of }
 import ./names { Pattern }
 import ./overlaps { Overlaps }
-import ./state { SlotKey, State, servers_in }
+import ./state { SlotKey, State, names_minute, servers_in }
+
+// Whether the minute is in one of the server's spans, has ended, and has no post.
+pub spec fn is_silent(state: State, server: Str, minute: Int, now: Moment) -> Bool {
+  (state.roster.row(server) is some(duty) and duty.has(minute))
+    and minute < minute_of(now)
+    and not state.has_posted(server, minute)
+}
 
 // Returns the server's silent minutes that overlap the period. Only what it posted is read, so the
 // length of a silence costs nothing.
 pub fn silent_minutes(state: State, server: Str, period: Period, now: Moment) -> Minutes {
+  claim if state.keeps_key_order() {
+    every minute: Int {
+      result.has(minute)
+        == (Run.around(period).has(minute) and is_silent(state, server, minute, now))
+    }
+  }
+
   duty = state.roster.get(server) else return Minutes.empty()
   asked = Run.around(period)
   var silent = duty.minutes_in(Run { ..asked, to: min(asked.to, minute_of(now)) })
   if silent.runs.is_empty() { return silent }
 
+  proof minutes.runs_are_in_order(silent)
   searched = Run { from: silent.runs[0].from, to: silent.runs[silent.runs.size - 1].to }
   remove_folded(edit silent, state, server, searched)
   remove_unfolded(edit silent, state, server, searched)
@@ -21,21 +36,55 @@ pub fn silent_minutes(state: State, server: Str, period: Period, now: Moment) ->
 }
 
 fn remove_folded(edit silent: Minutes, state: State, server: Str, searched: Run) {
+  proved require every minute: Int {
+    if silent.has(minute) { searched.has(minute) }
+  }
+
+  claim every minute: Int {
+    silent.has(minute) == ((old silent).has(minute) and not state.has_folded(server, minute))
+  }
+
   first: (Text, Int) = (server, searched.from.floor_div(minutes_per_day))
   end: (Text, Int) = (server, searched.to.ceil_div(minutes_per_day))
   for row in state.folded_minutes.all().from(first).before(end) {
-    midnight = row.key().1 * minutes_per_day
-    for run in row.value().runs {
-      silent.remove(Run { from: midnight + run.from, to: midnight + run.to })
+    invariant every minute: Int {
+      is_done = not _rest.rows_left().has((server, minute.floor_div(minutes_per_day)))
+      silent.has(minute)
+        == ((old silent).has(minute) and not (is_done and state.has_folded(server, minute)))
     }
+
+    silent.remove_of_day(row.value(), day: row.key().1)
   }
 }
 
 // Until it's folded, a minute that was posted has a histogram, even if that has no requests.
 fn remove_unfolded(edit silent: Minutes, state: State, server: Str, searched: Run) {
+  proved require every minute: Int {
+    if silent.has(minute) { searched.has(minute) }
+  }
+
+  proved require searched.to <= minute_of(calendar.last_moment)
+  claim if state.keeps_key_order() {
+    every minute: Int {
+      silent.has(minute) == ((old silent).has(minute) and not state.has_unfolded(server, minute))
+    }
+  }
+
   first: SlotKey = (server, Grain.minute.name, start_of(searched.from))
   end: SlotKey = (server, Grain.minute.name, start_of(searched.to))
-  for key in state.between(first, end).keys() {
+  keys = state.between(first, end).keys()
+  prove every key: SlotKey, minute: Int {
+    if searched.has(minute) and minute_of(key.2) == minute {
+      names_minute(key, server, minute) == (first <= key and key < end)
+    }
+  }
+
+  for at, key in keys {
+    invariant every minute: Int {
+      silent.has(minute)
+        == ((old silent).has(minute) and every done in keys[..at] { minute_of(done.2) != minute })
+    }
+
     minute = minute_of(key.2)
     silent.remove(Run { from: minute, to: minute + 1 })
   }

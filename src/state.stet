@@ -77,7 +77,9 @@ pub spec fn State.follows(self, before: State) -> Bool {
 }
 
 pub spec fn State.has_requests_of(self, before: State) -> Bool {
-  every key: SlotKey { @stored(key) == before.stored(key) } and @has_reports_of(before)
+  every key: SlotKey { @stored(key) == before.stored(key) }
+    and @has_reports_of(before)
+    and @has_minutes_of(before)
 }
 
 // A post adds to one histogram, and to the count of the server that it belongs to.
@@ -96,6 +98,7 @@ pub spec fn State.follows_post(
     and every other: Text {
       other == server or @reported.row(other) == before.reported.row(other)
     }
+    and @gains_minute(before, server, minute_of(slot.start))
 }
 
 // A fold moves a slot's requests to a longer slot that contains it, of the same server.
@@ -109,10 +112,46 @@ pub spec fn State.follows_fold(self, before: State, server: Str, slot: Slot, int
       other == from or other == to or @stored(other) == before.stored(other)
     }
     and @has_reports_of(before)
+    and @has_minutes_of(before)
 }
 
 spec fn State.has_reports_of(self, before: State) -> Bool {
   every server: Text { @reported.row(server) == before.reported.row(server) }
+}
+
+// Whether a post is known to have named this minute.
+pub spec fn State.has_posted(self, server: Str, minute: Int) -> Bool {
+  @has_unfolded(server, minute) or @has_folded(server, minute)
+}
+
+pub spec fn State.has_unfolded(self, server: Str, minute: Int) -> Bool {
+  any key: SlotKey {
+    names_minute(key, server, minute) and @histograms.row(key) is not none
+  }
+}
+
+pub spec fn names_minute(key: SlotKey, server: Str, minute: Int) -> Bool {
+  key.0 == server and key.1 == Grain.minute.name and minute_of(key.2) == minute
+}
+
+pub spec fn State.has_folded(self, server: Str, minute: Int) -> Bool {
+  @folded_minutes.row((server, minute.floor_div(minutes_per_day))) is some(folded)
+    and folded.has(minute.floor_mod(minutes_per_day))
+}
+
+spec fn State.has_minutes_of(self, before: State) -> Bool {
+  opaque
+  every server: Text, minute: Int {
+    @has_posted(server, minute) == before.has_posted(server, minute)
+  }
+}
+
+spec fn State.gains_minute(self, before: State, poster: Str, posted: Int) -> Bool {
+  opaque
+  every server: Text, minute: Int {
+    @has_posted(server, minute)
+      == (before.has_posted(server, minute) or (server == poster and minute == posted))
+  }
 }
 
 pub spec fn State.stored(self, key: SlotKey) -> Histogram {
@@ -120,6 +159,7 @@ pub spec fn State.stored(self, key: SlotKey) -> Histogram {
 }
 
 pub fn State.record(edit self, server: Str, minute: Slot, posted: Histogram) {
+  require minute.grain == :minute
   claim @follows_post(old self, server, minute, posted)
 
   @add_histogram(server, minute, posted)
@@ -139,6 +179,11 @@ pub fn State.fold(edit self, key: SlotKey) {
 }
 
 fn State.add_folded_minute(edit self, server: Str, minute: Int) {
+  claim every name: Text, other: Int {
+    @has_folded(name, other)
+      == ((old self).has_folded(name, other) or (name == server and other == minute))
+  }
+
   key: (Text, Int) = (server, minute.floor_div(minutes_per_day))
   of_day = minute.floor_mod(minutes_per_day)
   var folded: Minutes = @folded_minutes.get(key) else Minutes.empty()
