@@ -1,5 +1,7 @@
 // Sets of minutes, kept as runs so that years cost no more than one minute. A minute is known by
 // its number, which counts from 1970.
+part proofs/minutes
+
 import server/store
 import ./calendar { Period }
 
@@ -12,6 +14,10 @@ pub fn start_of(minute: Int) -> Moment { Moment.epoch() + 1m * minute }
 pub data Run { from: Int, to: Int }
 
 pub spec fn Run.has(self, minute: Int) -> Bool { @from <= minute < @to }
+
+pub spec fn Run.count_in(self, window: Run) -> Int {
+  max(0, min(@to, window.to) - max(@from, window.from))
+}
 
 // The minutes that share any time with the period.
 pub fn Run.around(period: Period) -> Run {
@@ -43,10 +49,8 @@ pub spec fn Minutes.has(self, minute: Int) -> Bool {
   any run in @runs { run.has(minute) }
 }
 
-pub proof fn runs_are_in_order(minutes: Minutes) {
-  claim every later in 0..minutes.runs.size {
-    every at in 0..later { minutes.runs[at].to < minutes.runs[later].from }
-  }
+pub spec fn Minutes.count_in(self, window: Run) -> Int {
+  range_list(window.from, window.to).count(minute => @has(minute))
 }
 
 pub fn Minutes.empty() -> Minutes { Minutes {} }

@@ -6,7 +6,7 @@ import ./evidence { Evidence, Percent }
 import ./histogram { Edge, Histogram }
 import ./names { Group, Pattern }
 import ./rows { evidence_gains_row, is_evidence_of, overlapping }
-import ./silence { Silence, silence_by_window }
+import ./silence { Silence, is_silence_of, silence_by_window }
 import ./state { Row, State, Visited }
 
 // A target apart from its group, which it may share with others.
@@ -30,11 +30,18 @@ pub fn evidence_by_window(
   }
 
   claim are_reviews_of(result.by_goal, result.rows, windows, goals)
+  claim result.silences.size == windows.size and allow_for(result.by_goal, result.silences)
+  claim if state.keeps_key_order() {
+    every at, window in windows {
+      is_silence_of(result.silences[at], state, group, window, now)
+    }
+  }
 
   silences = silence_by_window(state, group, windows, now)
   var by_goal = List.filled(goals.size, silences.map(it => Evidence { hidden: it.hidden }))
   spec var seen: [Row] = []
   prove are_reviews_of(by_goal, seen, windows, goals)  // This stays true after each row.
+  prove allow_for(by_goal, silences)                   // So does this.
   period = whole(windows)
   visited = state.scan(group, period, (server, slot, histogram) => {
     spec before = by_goal
@@ -42,12 +49,21 @@ pub fn evidence_by_window(
 
     spec row = Row { server, slot, histogram }
     proof reviews_gain_row(by_goal, before, seen, row, windows, goals)
+    proof silences_stay(by_goal, before, silences, row, windows, goals)
     spec seen = seen + [row]
   })
 
   prove seen == visited
   proof finds_each_window(state, visited, group, period, windows)
   Review { by_goal, silences, rows: visited }
+}
+
+pub spec fn allow_for(by_goal: [List<Evidence>], silences: [Silence]) -> Bool {
+  opaque
+  every by_window in by_goal {
+    by_window.size == silences.size
+      and every at, silence in silences { by_window[at].hidden == silence.hidden }
+  }
 }
 
 pub spec fn are_reviews_of(

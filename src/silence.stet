@@ -2,7 +2,7 @@
 import ./calendar { Grain, Period, Windows, whole }
 import ./histogram { Count }
 import ./minutes { Minutes, Run, minute_of, minutes_per_day, start_of }
-import ./names { Pattern }
+import ./names { Pattern, is_in_group }
 import ./overlaps { Overlaps }
 import ./state { SlotKey, State, names_minute, servers_in }
 
@@ -94,19 +94,76 @@ fn remove_unfolded(edit silent: Minutes, state: State, server: Str, searched: Ru
 // hide.
 pub data Silence { minutes: Count, hidden: Count }
 
+pub spec fn count_silent(state: State, server: Str, window: Run, now: Moment) -> Int {
+  opaque
+  range_list(window.from, window.to).count(minute => is_silent(state, server, minute, now))
+}
+
+pub spec fn max_per_minute(state: State, server: Str) -> Int {
+  if state.roster.row(server) is some(duty) { duty.max_per_minute } else { 0 }
+}
+
+pub spec fn most_hidden(state: State, server: Str, window: Run, now: Moment) -> Int {
+  max_per_minute(state, server) * count_silent(state, server, window, now)
+}
+
+// Whether it counts each of the group's servers that's on the roster, once.
+pub spec fn is_silence_of(
+  silence: Silence,
+  state: State,
+  group: [Pattern],
+  window: Period,
+  now: Moment,
+) -> Bool {
+  opaque
+  asked = Run.around(window)
+  any servers: List<Text> {
+    are_on_roster(servers, state, group)
+      and silence.minutes == servers.sum(server => count_silent(state, server, asked, now))
+      and silence.hidden == servers.sum(server => most_hidden(state, server, asked, now))
+  }
+}
+
+pub spec fn are_on_roster(servers: [Text], state: State, group: [Pattern]) -> Bool {
+  servers.all_distinct(server => server) and every server: Text {
+    servers.has(server) == (state.roster.row(server) is not none and is_in_group(server, group))
+  }
+}
+
 pub fn silence_by_window(
   state: State,
   group: [Pattern],
   windows: Windows,
   now: Moment,
 ) -> List<Silence> {
+  claim result.size == windows.size
+  claim if state.keeps_key_order() {
+    every at, window in windows { is_silence_of(result[at], state, group, window, now) }
+  }
+
   var silent = Overlaps(windows), hidden = Overlaps(windows)
-  for server in servers_in(state.roster, group) {
-    duty = state.roster.get(server) else panic("it's on the roster")
-    for run in silent_minutes(state, server, whole(windows), now).runs {
-      silent.add(run, 1)
-      hidden.add(run, duty.max_per_minute)
+  servers = servers_in(state.roster, group)
+  period = whole(windows)
+  for done, server in servers {
+    invariant silent.windows.size == windows.size and hidden.windows == silent.windows
+    invariant every at, window in windows { silent.windows[at] == Run.around(window) }
+    invariant if state.keeps_key_order() {
+      every at, window in silent.windows {
+        silent.total(at) == servers[..done].sum(each => count_silent(state, each, window, now))
+          and hidden.total(at) == servers[..done].sum(each => most_hidden(state, each, window, now))
+      }
     }
+
+    duty = state.roster.get(server) else panic("it's on the roster")
+    found = silent_minutes(state, server, period, now)
+    prove every window in silent.windows {
+      if state.keeps_key_order() {
+        found.count_in(window) == count_silent(state, server, window, now)
+      }
+    }
+
+    silent.add(found, 1)
+    hidden.add(found, duty.max_per_minute)
   }
 
   (counts, most) = (silent.totals(), hidden.totals())

@@ -86,6 +86,22 @@ proof fn reviews_gain_row(
   }
 }
 
+proof fn silences_stay(
+  after: [List<Evidence>],
+  before: [List<Evidence>],
+  silences: [Silence],
+  row: Row,
+  windows: [Period],
+  goals: [Goal],
+) {
+  require all_gained(after, before, goals, windows, row.slot, row.histogram)
+  claim if before.size == goals.size
+      and silences.size == windows.size
+      and allow_for(before, silences) {
+    allow_for(after, silences)
+  }
+}
+
 proof fn finds_each_window(
   state: State,
   rows: [Row],
