@@ -2,7 +2,8 @@
 // answers. None of this is built into the program.
 //
 // A new store is true of no requests, and each kind of change that `State.follows` allows keeps it
-// true. The last two lemmas start from what `gather` and `evidence_by_window` claim.
+// true. The last two lemmas start from what `gather` and `evidence_by_window` claim. They also
+// take the durations of any hidden requests, which hidden.stet shows that there's room for.
 part proofs/history
 
 import ./calendar { Period, Slot }
@@ -120,24 +121,29 @@ pub proof fn gathered_bounds_are_true(
   period: Period,
   rows: [Row],
   sample: Sample,
+  hidden: [Int],
   percent: Percent,
   value: Int,
 ) {
   require holds(state, log), state.finds(rows, group, period), is_sample_of(sample, rows, period)
-  claim sample.fewest_requests() <= asked_about(log, group, period).size <= sample.most_requests()
-  claim if is_percentile(asked_about(log, group, period), percent, value) {
+  require hidden.size <= sample.hidden, every took in hidden { 0 <= took <= Int.max_value() }
+
+  spec asked = asked_about(log, group, period) + hidden
+  claim sample.fewest_requests() <= asked.size <= sample.most_requests()
+  claim if is_percentile(asked, percent, value) {
     sample.bounds(percent) is some(range)
       and (range.above == no_lower_edge or range.above < value)
       and (range.up_to == no_upper_edge or value <= range.up_to)
   }
 
-  truth = truth_of(log, group, period)
+  truth = Truth { ..truth_of(log, group, period), hidden }
   rows_fit_truth(state, log, group, period, rows)
   truth_is_what_was_asked(log, group, period)
   prove truth.fits(sample)
-  if is_percentile(asked_about(log, group, period), percent, value) {
+  if is_percentile(asked, percent, value) {
     percentile_is_a_duration(
       log.filter(each => is_in_group(each.server, group) and period.has(each.at)),
+      hidden,
       percent,
       value,
     )
@@ -152,14 +158,16 @@ pub proof fn gathered_verdict_is_true(
   window: Period,
   rows: [Row],
   evidence: Evidence,
+  hidden: [Int],
   percent: Percent,
   limit: Edge,
 ) {
   require holds(state, log),
     state.finds(rows, group, window),
-    is_evidence_of(evidence, rows, window, limit)
+    is_evidence_of(evidence, rows, window, limit),
+    hidden.size <= evidence.hidden
 
-  spec asked = asked_about(log, group, window)
+  spec asked = asked_about(log, group, window) + hidden
   claim match evidence.verdict(percent) {
     :met => asked.size > 0 and is_met(asked, percent, limit)
     :missed => not is_met(asked, percent, limit)
@@ -168,7 +176,7 @@ pub proof fn gathered_verdict_is_true(
       evidence.inside.unsure > 0 or evidence.borderline.total() > 0 or evidence.hidden > 0
   }
 
-  truth = truth_of(log, group, window)
+  truth = Truth { ..truth_of(log, group, window), hidden }
   rows_fit_truth(state, log, group, window, rows)
   truth_is_what_was_asked(log, group, window)
   honesty.verdict_is_true(evidence, truth, percent, limit)

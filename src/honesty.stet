@@ -175,7 +175,9 @@ pub proof fn edge_leaves_none_unsure(edges: [Edge], counts: [Count], at: Int) {
 pub proof fn advice_is_true(before: Evidence, after: Evidence, percent: Percent) {
   require resolves_posted(after, before)
   claim if before.edge_effect(percent) == :settles {
-    before.verdict(percent) == :undecided and after.verdict(percent) is :met | :missed
+    before.hidden == 0
+      and before.verdict(percent) == :undecided
+      and after.verdict(percent) is :met | :missed
   }
 }
 

@@ -161,8 +161,9 @@ proof fn count_chosen(log: [Served], is_chosen: fn(Served) -> Bool, limit: Int) 
   prove log == rest + [last]
 }
 
-proof fn percentile_is_a_duration(log: [Served], percent: Percent, value: Int) {
-  claim if is_percentile(durations(log), percent, value) { 0 <= value <= Int.max_value() }
+proof fn percentile_is_a_duration(log: [Served], hidden: [Int], percent: Percent, value: Int) {
+  require every took in hidden { 0 <= took <= Int.max_value() }
+  claim if is_percentile(durations(log) + hidden, percent, value) { 0 <= value <= Int.max_value() }
 }
 
 spec fn truth_of(log: [Served], group: [Pattern], period: Period) -> Truth {
