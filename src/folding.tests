@@ -1,13 +1,14 @@
 // Questions and posts that arrive while a fold is under way.
 import tasks
 import server/scenarios { day, move_clock, set_disk_fault, wait }
-import ./scenes { between, get, post, requests_between, set_target, with_server }
+import ./scenes { between, get, post, requests_between, set_entry, set_target, with_server }
 
 with scenarios
 
 // Posts 4 requests for each of these minutes after 08:00, which are due to fold in 2 days.
 fn post_minutes(minutes: Int) {
   _ = set_target("all", "50", "15")
+  _ = set_entry("s0", 1, [`{"from":"2027-03-01T08:00:00Z","to":"2027-03-01T08:04:00Z"}`])
   for n in 0..minutes {
     expect post("s{n % 2}", "2027-03-01T08:{n.zero_pad(2)}:00Z", "[10,{20 + n}]", "[1,2,1]")
         .status()
@@ -20,6 +21,7 @@ fn answers() -> List<Text> {
   hours = between("07:00:00", "10:00:00")
   [
     "/servers",
+    "/gaps?{hours}&server=*",
     "/histogram?{hours}&server=*",
     "/percentiles?{hours}&server=*&p=50&p=99",
     "/verdicts?{hours}&per=hour",
@@ -84,5 +86,29 @@ test "a question, a late post and a fold at the same time each count every reque
     expect counted.all(count => count == (16, 16) or count == (116, 116)) and counted.is_sorted()
     wait(10s)
     expect unfolded_requests() == 0 and requests_between("08:00:00", "09:00:00") == (116, 116)
+  })
+}
+
+fn silent_minutes() -> Int {
+  get("/gaps?{between("08:00:00", "09:00:00")}&server=*").int_at("silent_minutes")
+}
+
+test "a fold, a late post and a new entry at the same time leave the same minutes silent" {
+  with_server(() => {
+    post_minutes(4)
+    expect silent_minutes() == 2
+    set_disk_fault(:slow(200ms))
+    simulate(only: [], () => {
+      move_clock(2 * day)
+      while unfolded_requests() == 16 { wait(100ms) }
+      _ = tasks.all(
+        () => post("s0", "2027-03-01T08:01:00Z", "[]", "[0]"),
+        () => set_entry("s1", 1, [`{"from":"2027-03-01T08:00:00Z","to":"2027-03-01T08:04:00Z"}`]),
+      )
+    })
+
+    expect silent_minutes() == 3
+    wait(10s)
+    expect unfolded_requests() == 0 and silent_minutes() == 3
   })
 }

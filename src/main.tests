@@ -3,8 +3,8 @@ import json
 import tasks
 import server/scenarios { Reply, anonymous, day, power_loss, start, wait }
 import ./scenes {
-  between, count_of, eight, get, histogram_json, morning, post, requests_between, set_target,
-  verdicts, with_server,
+  between, count_of, eight, get, histogram_json, morning, post, requests_between, set_entry,
+  set_target, verdicts, with_server,
 }
 
 with scenarios
@@ -174,7 +174,7 @@ test "a late histogram joins the day that has already been folded" {
   })
 }
 
-test "whatever fails while minutes are folded, each request is kept once" {
+test "whatever fails while minutes are folded, each request is kept once, and its minute stays posted" {
   with_server(() => {
     post_three_minutes()
     unfolded = get(whole_day).body
@@ -183,6 +183,9 @@ test "whatever fails while minutes are folded, each request is kept once" {
     wait(5m)
     expect get(whole_day).body == unfolded
     expect requests_between("08:00:00", "08:01:00") == (0, 3)
+
+    _ = set_entry("a", 1, [`{"from":"2027-03-01T08:00:00Z","to":"2027-03-01T09:01:00Z"}`])
+    expect get("/gaps?{morning}&server=a").int_at("silent_minutes") == 58
   })
 }
 
