@@ -104,7 +104,7 @@ pub fn overlapped(windows: Windows, slot: Slot) -> (Int, Int) {
   )
 }
 
-pub proof fn windows_are_in_order(windows: Windows) {
+proof fn windows_are_in_order(windows: Windows) {
   claim every later in 0..windows.size {
     every at in 0..later { windows[at].to <= windows[later].from }
   }

@@ -205,6 +205,7 @@ pub proof fn advice_holds_nothing_back(before: Evidence, percent: Percent) {
     return
   }
 
+  // This is the division that leaves it undecided.
   after = closest_call(before, percent)
   prove resolves_posted(after, before)
   prove after.verdict(percent) == :undecided

@@ -95,13 +95,7 @@ pub fn Minutes.remove_of_day(edit self, removed: DayMinutes, day: Int) {
   }
 
   midnight = day * minutes_per_day
-  for at, run in removed.runs {
-    invariant every minute: Int {
-      @has(minute)
-        == ((old self).has(minute)
-          and every done in removed.runs[..at] { not done.has(minute - midnight) })
-    }
-
+  for run in removed.runs {
     @remove(Run { from: midnight + run.from, to: midnight + run.to })
   }
 }

@@ -28,7 +28,6 @@ pub fn Overlaps.new(windows: Windows) -> Overlaps {
     result.windows[at] == Run.around(window) and result.total(at) == 0
   }
 
-  proof calendar.windows_are_in_order(windows)
   zeros = List.filled(windows.size, 0)
   Overlaps { windows: windows.map(window => Run.around(window)), own: zeros, onward: zeros }
 }
@@ -82,7 +81,6 @@ pub fn Overlaps.totals(self) -> List<Int> {
   var totals = List<Int>(), per_minute = 0
   for at, window in @windows {
     invariant per_minute == @onward[..at].sum()
-    invariant totals.size == at and every done, total in totals { total == @total(done) }
 
     totals.push(@own[at] + per_minute * (window.to - window.from))
     per_minute += @onward[at]

@@ -36,9 +36,6 @@ proof fn servers_have_room(
   rest = servers[..servers.size - 1]
   servers_have_room(state, unposted, rest, window, now)
   server_has_room(state, unposted, last, window, now)
-  prove unposted.count(each => servers.has(each.server) and window.has(minute_of(each.at)))
-    <= unposted.count(each => rest.has(each.server) and window.has(minute_of(each.at)))
-      + unposted.count(each => each.server == last and window.has(minute_of(each.at)))
 }
 
 proof fn hidden_are_of_servers(
@@ -55,11 +52,6 @@ proof fn hidden_are_of_servers(
   claim if are_on_roster(servers, state, group) {
     hidden_in(unposted, group, period).size
       <= unposted.count(each => servers.has(each.server) and window.has(minute_of(each.at)))
-  }
-
-  prove every one in unposted {
-    unposted.count(each => each.server == one.server and minute_of(each.at) == minute_of(one.at))
-      > 0
   }
 
   prove every one in unposted { is_silent(state, one.server, minute_of(one.at), now) }

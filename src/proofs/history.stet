@@ -121,6 +121,7 @@ proof fn row_after_fold(
     )
     moved_requests_join(log, server, slot, into)
   } else if name == server and other == slot {
+    // The slot that was folded is left empty.
     prove stored_in(moved(log, server, slot, into), server, slot).size == 0
   } else {
     other_requests_stay(log, server, slot, into, name, other)

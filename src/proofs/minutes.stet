@@ -15,7 +15,6 @@ pub proof fn runs_add_up(minutes: Minutes, window: Run) {
   last = window.to - 1
   earlier = Run { from: window.from, to: last }
   runs_add_up(minutes, earlier)
-  runs_are_in_order(minutes)
   last_minute_is_in_one_run(minutes.runs, window, earlier)
 }
 
