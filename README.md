@@ -1,6 +1,6 @@
 # Honest response time percentiles
 
-An HTTP service that merges response time histograms whose bucket edges don't match. For any period and group of servers, it gives bounds that the true percentile has to lie within, says whether speed targets were met, and advises on which bucket edge to add. It never interpolates.
+An HTTP service that merges response time histograms whose bucket edges don't match. For any period and group of servers, it gives bounds that the true percentile has to lie within, says whether speed targets were met, and advises on which bucket edge to add. It never interpolates, and it allows for servers that should have posted and didn't.
 
     stet build && tmp/main      # serves it at http://127.0.0.1:8080, and saves to data/
 
@@ -17,7 +17,7 @@ The 95th percentile was over 100 ms, and no more than 500 ms:
     DAY='from=2027-01-08T00:00:00Z&to=2027-01-09T00:00:00Z'
     curl "127.0.0.1:8080/percentiles?$DAY&server=web-*&p=95"
     # {"servers":["web-1","web-2"],"requests":{"at_least":100,"at_most":100},
-    #  "percentiles":[{"percentile":95,"above_ms":100,"up_to_ms":500}]}
+    #  "percentiles":[{"percentile":95,"above_ms":100,"up_to_ms":500}],"silent_minutes":0}
 
 So a target of 300 ms is `undecided`, and an edge there would have settled it:
 
@@ -32,19 +32,30 @@ So a target of 300 ms is `undecided`, and an edge there would have settled it:
 | `POST /histograms` | Adds to what the server has for that minute. To retry safely within a day, send an `idempotency-key` header that no other post of any server uses |
 | `GET /servers` | Lists the servers, and how many requests each has reported |
 | `GET /histogram?from&to&server` | Gives the merged buckets, which may overlap |
-| `GET /percentiles?from&to&server&p` | Gives bounds for each `p`. A null bound is open. With no requests, the list is empty |
+| `GET /percentiles?from&to&server&p` | Gives bounds for each `p`. A null bound is open. With no requests and no silence, the list is empty |
 | `PUT /targets/NAME`, `DELETE /targets/NAME`, `GET /targets` | Sets, removes and lists targets |
 | `GET /verdicts?from&to` | Calls each target `met`, `missed`, `undecided` or `no_requests`. Add `per=minute`, `hour` or `day` for a verdict on each, and `target` to choose targets |
 | `GET /advice?from&to` | Takes the same query. Lists edges, best first, with how many of those verdicts each `settles` for certain and how many more it `may_settle`, and the servers that need it |
+| `PUT /roster/NAME`, `DELETE /roster/NAME`, `GET /roster` | Sets, removes and lists the servers that should be posting. Removing one keeps its posts |
+| `GET /gaps?from&to&server` | Gives the number of `silent_minutes`, and each gap's `server`, `from` and `to` |
 
 A period includes `from` and not `to`, which are RFC 3339 times. `server`, `p` and `target` may be repeated. A `server` is a name, or the start of one followed by `*`. Errors are JSON, with `error`, `message` and sometimes `field`.
 
-**Folding.** An hour's minutes are folded together 2 days after it ends, and a day's hours 60 days after it ends, in UTC. That loses when requests happened, and keeps their buckets. If a period cuts through a stored minute, hour or day, its requests are *borderline*: any of them may be in the period. The count is then a range, and the bounds and verdicts allow for every choice. So ask about whole hours or days for the closest answers on old data.
+**Folding.** An hour's minutes are folded together 2 days after it ends, and a day's hours 60 days after it ends, in UTC. That loses when requests happened, and keeps their buckets and which minutes were posted. If a period cuts through a stored minute, hour or day, its requests are *borderline*: any of them may be in the period. The count is then a range, and the bounds and verdicts allow for every choice. So ask about whole hours or days for the closest answers on old data.
+
+**Silence.** An overloaded server often stops posting. So put each on the roster, with when it should post and the most requests that it can serve in a minute. A null `to` means no end.
+
+    curl -X PUT 127.0.0.1:8080/roster/web-2 --json '{"max_per_minute": 20, "spans": [{"from": "2027-01-08T10:00:00Z", "to": null}]}'
+    curl "127.0.0.1:8080/gaps?$DAY&server=web-*"
+
+A server's minute is *silent* if it's in one of its spans, has ended by the service's clock, and has no post. It may hide from none up to `max_per_minute` requests, of any durations. Percentiles and each verdict give their `silent_minutes`, each of their `at_most` counts includes the hidden requests, and the bounds and verdicts allow for every choice of those. So a short silence can leave a target `met` or `missed`, and silence alone gives `undecided` and null bounds.
+
+**Data from before the roster** still opens, and its unfolded minutes count as posted. But in an hour or day that it had already folded, nobody can tell which minutes were posted. Those requests still count, but none of those minutes counts as posted until a new post names it, which may be all zeros. A span that covers them makes them silent, so the answers are true but vaguer.
 
 **Widening.** If a merged histogram passes 20,000 buckets, as when a program keeps changing its edges, they're rounded outward to three significant digits, or fewer if need be. The bounds get wider, and stay true. Where that might have rounded an advised edge away, the advice only says that it `may_settle` the verdict. An edge with one significant digit, such as 300 ms, is never rounded away.
 
 ## What's proved
-src/honesty.stet, src/history.stet and src/recut.stet state the promises about the requests' true times and durations.
+src/honesty.stet, src/history.stet, src/hidden.stet and src/recut.stet state the promises about the requests' true times and durations.
 
 **Storing and folding**
 - If the posted counts are true, the histogram is true of those requests.
@@ -53,27 +64,34 @@ src/honesty.stet, src/history.stet and src/recut.stet state the promises about t
 - So if the posts are true, the store has each request once, under its own server, in a slot that it happened in, and in a histogram that's true of it.
 - The store's grand total is the total that was reported. That one rule is also checked on every change.
 
+**Silence**
+- A post makes just its own server's minute count as posted. No fold or other change alters which minutes do.
+- A server's gaps have just its silent minutes that overlap the period, in order, with consecutive ones joined.
+- Each period or window counts each of its group's silent minutes once, and allows just `max_per_minute` hidden requests for each.
+
 **Answering**
 - A question finds each of its group's histograms that overlaps its period or window, once, and no others. One counts as inside just if all of its slot is in the period, and otherwise as borderline.
 - `per` cuts a period into one window for each minute, hour or day that it overlaps, with no gaps.
-- For the requests that the group really served in the period, the count is within its range, the percentile is within its bounds, and `met`, `missed` and `no_requests` are true. A verdict is `undecided` only if some request straddles the limit or is borderline.
-- If an edge is said to settle a verdict, then the same posts with that edge, merged and folded in the same order, give `met` or `missed`, however their requests divide around it. That includes posts that already had the edge.
-- Advice doesn't promise too little. If an edge at the limit could decide a verdict, it `settles` or `may_settle` it. It's only `may_settle` if the requests could divide so as to leave it undecided, or widening might lose the edge.
+- Suppose that every unposted request was in a silent minute, and none of those had more than its `max_per_minute`. Then for the requests that the group really served in the period, posted and hidden, the count is within its range, the percentile is within its bounds, and `met`, `missed` and `no_requests` are true. A verdict is `undecided` only if some request straddles the limit or is borderline, or there's silence.
+- If an edge is said to settle a verdict, then the same posts with that edge, merged and folded in the same order, give `met` or `missed`, however their requests divide around it. That includes posts that already had the edge. It's never said of a window with silence.
+- Advice doesn't promise too little. If an edge at the limit could decide a verdict, it `settles` or `may_settle` it. It's only `may_settle` if the requests could divide so as to leave it undecided, widening might lose the edge, or there's silence.
 
 **Where the proofs stop**
 - They cover calls that return. A total past 2^63, which takes nine million of the largest posts, would fail each request that needs it.
 - They take Stet's store on trust. Those about answering also suppose that it gives just the rows between two keys (`keeps_key_order`), which is only tested.
-- They start at `Histogram.from_edges` and `State.record`, and end at `Sample.bounds`, `Evidence.verdict` and `Evidence.edge_effect`. That the routes pass those the right values, such as each target's own group, and send back what they return, is only tested.
+- They start at `Histogram.from_edges` and `State.record`, and end at `Sample.bounds`, `Evidence.verdict` and `Evidence.edge_effect`. That the routes pass those the right values, such as each target's own group, the clock's time and a percentile's hidden requests, and send back what they return, is only tested.
 - They're about a store that this code has written from the start. Rows that are already saved aren't checked against them.
 
 ## What's only tested
-- The routes, with their JSON, the servers that they name, and the counting and ranking of advice. src/model.tests works out each answer about a period from a plain list of true requests, for several groups, percentiles, targets and windows, through folds and power losses.
+- The routes, with their JSON, the servers that they name, the list and total of `/gaps`, and the counting and ranking of advice. src/model.tests works out each answer about a period from a plain list of true requests, for several groups, percentiles, targets, windows and rosters, through folds and power losses.
 - That folds happen when they're due.
-- That no closer bounds or firmer verdict would follow from the buckets, and that an edge which `may_settle` a verdict really could. These are compared with every placement of a few requests.
+- That no closer bounds or firmer verdict would follow from the buckets, and that an edge which `may_settle` a verdict really could. These are compared with every placement of a few requests, including hidden ones.
 - Taking the advice on the real server, on both sides of the limit on buckets, in src/advice.tests.
 - That an accepted histogram outlasts a crash, and that a retry within a day isn't counted twice, through restarts, folds and faults.
 - That a question asked during a fold counts each request once, in src/folding.tests and test/folding.py.
-- The largest inputs, in test/largest.py.
+- Which roster entries are refused, and that the roster and the posted minutes outlast a crash.
+- That data from before the roster opens, on files that the older build saved, in src/gaps.tests.
+- The largest inputs, in test/largest.py and test/silence.py. That also times years of silence against a minute of it.
 - That targets on one group share the cost of reading it, and that a merge costs about the same wherever its new buckets go, in test/cost.py.
 
 ## Speed
@@ -86,4 +104,6 @@ On four cores, it took 19,000 posts a second. A question gets 504 if it takes ov
 | The same | Advice on those | 5 s |
 | 100, each with 100 new edges every minute | Percentiles | 14 s |
 
-Targets share a reading of the histograms only if their lists of `servers` are the same.
+Having those 500 servers on the roster adds about 0.7 s, which is what `/gaps` takes. With 10,000 on it that have never posted, a question takes 0.1 s, whether it's about a minute or 24 years.
+
+Targets share a reading of the histograms and the roster only if their lists of `servers` are the same.
