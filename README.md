@@ -50,7 +50,7 @@ A period includes `from` and not `to`, which are RFC 3339 times. `server`, `p` a
 
 A server's minute is *silent* if it's in one of its spans, has ended by the service's clock, and has no post. It may hide from none up to `max_per_minute` requests, of any durations. Percentiles and each verdict give their `silent_minutes`, each of their `at_most` counts includes the hidden requests, and the bounds and verdicts allow for every choice of those. So a short silence can leave a target `met` or `missed`, and silence alone gives `undecided` and null bounds.
 
-**Data from before the roster** still opens, and its unfolded minutes count as posted. But in an hour or day that it had already folded, nobody can tell which minutes were posted. Those requests still count, but none of those minutes counts as posted until a new post names it, which may be all zeros. A span that covers them makes them silent, so the answers are true but vaguer.
+**Data from before the roster** still opens, and its unfolded minutes count as posted. But in an hour or day that it had already folded, nobody can tell which minutes were posted. Those requests still count, but none of those minutes counts as posted until a new post names it, which may be all zeros. A span that covers them makes them silent, so the answers are true but vaguer. An older build refuses the data once it has a roster entry or a newly folded minute.
 
 **Widening.** If a merged histogram passes 20,000 buckets, as when a program keeps changing its edges, they're rounded outward to three significant digits, or fewer if need be. The bounds get wider, and stay true. Where that might have rounded an advised edge away, the advice only says that it `may_settle` the verdict. An edge with one significant digit, such as 300 ms, is never rounded away.
 
@@ -77,8 +77,8 @@ src/honesty.stet, src/history.stet, src/hidden.stet and src/recut.stet state the
 - Advice doesn't promise too little. If an edge at the limit could decide a verdict, it `settles` or `may_settle` it. It's only `may_settle` if the requests could divide so as to leave it undecided, widening might lose the edge, or there's silence.
 
 **Where the proofs stop**
-- They cover calls that return. A total past 2^63, which takes nine million of the largest posts, would fail each request that needs it.
-- They take Stet's store on trust. Those about answering also suppose that it gives just the rows between two keys (`keeps_key_order`), which is only tested.
+- They cover calls that return. A total past 2^63, which takes millions of the largest posts, would fail each request that needs it.
+- They take Stet's store on trust. Those about answering and finding silence also suppose that it gives just the rows between two keys (`keeps_key_order`), which is only tested.
 - They start at `Histogram.from_edges` and `State.record`, and end at `Sample.bounds`, `Evidence.verdict` and `Evidence.edge_effect`. That the routes pass those the right values, such as each target's own group, the clock's time and a percentile's hidden requests, and send back what they return, is only tested.
 - They're about a store that this code has written from the start. Rows that are already saved aren't checked against them.
 
