@@ -12,6 +12,7 @@ None.
 6. If no silent minute had more than its `max_per_minute`, then counts, bounds and verdicts are true of the posted and hidden requests together.
 7. Which minutes are silent never depends on the order of posts, folds, restarts and setting the roster. The one exception is what was folded before there was a roster, which README.md explains.
 8. With no silent minute, the roster changes no answer.
+9. A target's `min_requests` changes only verdicts and advice, and never a count, percentile, histogram or gap.
 
 ## Other rules
 - A percentile is the nearest rank: the shortest duration that at least that share of the requests didn't exceed.
@@ -31,7 +32,10 @@ None.
 - In a minute that has no post and isn't silent, a server is taken to have had no requests.
 - There may be 1,000 targets. A question may have 100 percentiles, make 100,000 verdicts, or list 100,000 gaps, and past that it gets 400.
 - A verdict uses the target as it is now, even for a period before it was set. Asking for a target that doesn't exist gets 404. Targets are listed in the order of their names.
-- A window that has only borderline requests is undecided, since it may have had none. Its percentile's bounds hold if it had any.
+- A target may have a `min_requests` from 1 to 1,000,000,000, which outlasts a crash and is shown only if it's set. A `PUT` without it, or with null, removes it. Any other value gets 400, and changes nothing.
+- A window that had some requests, but fewer than `min_requests` among all of the target's servers, meets the target however slow they were. Its requests still count in any longer window, and advice asks for no edge on its account.
+- That goes by the requests that the window really had, so rules 3 and 6 apply. If borderline or hidden requests leave it open whether the window was quiet, it's never `missed`, and an edge never `settles` it. It's `met` just if every choice of those that reaches `min_requests` meets the percentile.
+- A window that has only borderline or hidden requests is undecided, even if they're fewer than `min_requests`, since it may have had none. Its percentile's bounds hold if it had any.
 - Advice only suggests targets' limits, as no other edge is sure to help. A window counts only as `may_settle` if its borderline requests could still leave it undecided. Ties go to the higher `may_settle`, and then the lower edge.
 - A window also counts only as `may_settle` if widening might have rounded the edge away. That's when the edge has more than one significant digit, and a stored histogram that straddles it was widened, or would have been with that edge. One that was stored before widening was recorded counts as widened if it has over 20,000 requests.
 - A roster entry has a `max_per_minute` from 1 to 10,000,000, and 1 to 100 spans in order, which may touch but not overlap. A span's `to` is later than its `from`, both are starts of minutes from the year 2000 on, and only the last `to` may be null or absent. Any other entry gets 400, and changes nothing.
