@@ -22,8 +22,11 @@ pub fn advise(state: State, targets: GoalsByGroup, windows: Windows, now: Moment
     var helped = List<Goal>(), effects = List<List<EdgeEffect>>()
     for at, by_window in review.evidence_by_window(state, group, goals, windows, now).by_goal {
       goal = goals[at]
-      undecided += by_window.count(evidence => evidence.verdict(goal.percentile) == :undecided)
-      found = by_window.map(evidence => evidence.edge_effect(goal.percentile))
+      Goal { percentile, min_requests, .. } = goal
+      undecided += by_window.count(
+        evidence => evidence.verdict(percentile, min_requests) == :undecided
+      )
+      found = by_window.map(evidence => evidence.edge_effect(percentile, min_requests))
       if found.all(effect => effect == :no_help) { continue }
       helped.push(goal)
       effects.push(found)

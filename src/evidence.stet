@@ -5,6 +5,11 @@ pub type Percent = Decimal(4) where 0 < it <= 100
 
 const all_percent: Percent = 100
 
+// A window that had some requests, but fewer than this, is quiet. It's met however slow they were.
+pub type MinRequests = Int where 1 <= it <= 1_000_000_000
+
+pub const never_quiet: MinRequests = 1
+
 // The tallies of a Sample's two parts, and the most requests that its silence may hide.
 pub data Evidence {
   inside: Tally = Tally {},
@@ -43,30 +48,38 @@ spec fn adds_tally(after: Tally, before: Tally, added: Histogram, limit: Edge) -
 
 pub type Verdict = met | missed | undecided | no_requests
 
-pub fn Evidence.verdict(self, percent: Percent) -> Verdict {
+pub fn Evidence.verdict(self, percent: Percent, min_requests: MinRequests) -> Verdict {
   if @inside.total() == 0 {
     // The period may have had no requests, and then nothing was met or missed.
     return if @borderline.total() == 0 and @hidden == 0 { :no_requests } else { :undecided }
+  }
+
+  if @may_be_quiet(min_requests) {
+    return if @is_enough_unless_quiet(percent, min_requests) { :met } else { :undecided }
   }
 
   if @is_enough_at_worst(percent) { return :met }
   if @is_enough_at_best(percent) { :undecided } else { :missed }
 }
 
+fn Evidence.may_be_quiet(self, min_requests: MinRequests) -> Bool { @inside.total() < min_requests }
+
 // What would have become of an undecided verdict if every histogram had had an edge at the limit.
 // No other edge is sure to help, since the straddling requests could all be on the limit's side of
 // it.
 pub type EdgeEffect = settles | may_settle | no_help
 
-pub fn Evidence.edge_effect(self, percent: Percent) -> EdgeEffect {
-  if @verdict(percent) != :undecided { return :no_help }
+pub fn Evidence.edge_effect(self, percent: Percent, min_requests: MinRequests) -> EdgeEffect {
+  if @verdict(percent, min_requests) != :undecided { return :no_help }
 
-  // No edge reveals hidden requests.
-  if @hidden == 0 and @is_decided_by_inside(percent) and not @may_lose_edge { return :settles }
+  // No edge reveals hidden requests, or whether the window was quiet.
+  can_promise = @hidden == 0 and not @may_be_quiet(min_requests)
+  if can_promise and @is_decided_by_inside(percent) and not @may_lose_edge { return :settles }
 
   if_fast = Evidence { ..self, inside: all_fast(@inside), borderline: all_fast(@borderline) }
   if_slow = Evidence { ..self, inside: all_slow(@inside), borderline: all_slow(@borderline) }
-  if if_fast.verdict(percent) == :met or if_slow.verdict(percent) == :missed {
+  if if_fast.verdict(percent, min_requests) == :met
+      or if_slow.verdict(percent, min_requests) == :missed {
     :may_settle
   } else {
     :no_help
@@ -89,8 +102,19 @@ fn all_slow(tally: Tally) -> Tally { Tally { fast: tally.fast, slow: tally.slow 
 // In the worst case, every unsure request was slow, and the period had none of the borderline
 // requests that were fast, but all of the others. Its silence was full of slow ones.
 pub fn Evidence.is_enough_at_worst(self, percent: Percent) -> Bool {
-  slow = @inside.slow + @inside.unsure + @borderline.slow + @borderline.unsure + @hidden
-  is_enough(@inside.fast, slow, percent)
+  is_enough(@inside.fast, @most_slow(), percent)
+}
+
+fn Evidence.most_slow(self) -> Count {
+  @inside.slow + @inside.unsure + @borderline.slow + @borderline.unsure + @hidden
+}
+
+// If that case is quiet, the worst one also has just enough of the fast borderline requests not to
+// be. There may be too few of them for that.
+fn Evidence.is_enough_unless_quiet(self, percent: Percent, min_requests: MinRequests) -> Bool {
+  slow = @most_slow()
+  fast = max(@inside.fast, min_requests - slow)
+  fast > @inside.fast + @borderline.fast or is_enough(fast, slow, percent)
 }
 
 // The best case is the reverse. It takes at least one request to be within the limit.

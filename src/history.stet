@@ -7,9 +7,9 @@
 part proofs/history
 
 import ./calendar { Period, Slot }
-import ./evidence { Evidence, Percent }
+import ./evidence { Evidence, MinRequests, Percent }
 import ./histogram { Edge, Histogram, no_lower_edge, no_upper_edge }
-import ./honesty { Truth, count_within, is_met, is_percentile, is_true_of }
+import ./honesty { Truth, count_within, is_met, is_percentile, is_true_of, true_verdict }
 import ./names { Pattern, is_in_group }
 import ./rows {
   borderline, inside, is_evidence_of, is_sample_of, total_of, total_over, total_within,
@@ -161,6 +161,7 @@ pub proof fn gathered_verdict_is_true(
   hidden: [Int],
   percent: Percent,
   limit: Edge,
+  min_requests: MinRequests,
 ) {
   require holds(state, log),
     state.finds(rows, group, window),
@@ -168,16 +169,14 @@ pub proof fn gathered_verdict_is_true(
     hidden.size <= evidence.hidden
 
   spec asked = asked_about(log, group, window) + hidden
-  claim match evidence.verdict(percent) {
-    :met => asked.size > 0 and is_met(asked, percent, limit)
-    :missed => not is_met(asked, percent, limit)
-    :no_requests => asked.size == 0
+  claim match evidence.verdict(percent, min_requests) {
     :undecided =>
       evidence.inside.unsure > 0 or evidence.borderline.total() > 0 or evidence.hidden > 0
+    decided => decided == true_verdict(asked, percent, limit, min_requests)
   }
 
   truth = Truth { ..truth_of(log, group, window), hidden }
   rows_fit_truth(state, log, group, window, rows)
   truth_is_what_was_asked(log, group, window)
-  honesty.verdict_is_true(evidence, truth, percent, limit)
+  honesty.verdict_is_true(evidence, truth, percent, limit, min_requests)
 }

@@ -4,7 +4,7 @@
 // A duration here is a whole number of nanoseconds, of any size.
 part proofs/honesty
 
-import ./evidence { Evidence, Percent }
+import ./evidence { Evidence, MinRequests, Percent, Verdict }
 import ./histogram {
   Count, Edge, Histogram, Tally, are_rising, is_merge_of, known_over, known_within, posted_over,
   posted_within, no_lower_edge, no_upper_edge,
@@ -23,6 +23,22 @@ pub spec fn is_met(durations: [Int], percent: Percent, limit: Int) -> Bool {
 
 spec fn is_share(within: Int, over: Int, percent: Percent) -> Bool {
   within * 100 * 10_000 >= (within + over) * percent.units  // A unit is 0.0001%.
+}
+
+// What a target's verdict would be, if the window's requests were known.
+pub spec fn true_verdict(
+  durations: [Int],
+  percent: Percent,
+  limit: Int,
+  min_requests: MinRequests,
+) -> Verdict {
+  if durations.size == 0 {
+    :no_requests
+  } else if durations.size < min_requests or is_met(durations, percent, limit) {
+    :met
+  } else {
+    :missed
+  }
 }
 
 // A percentile is the lowest limit that's met. An empty list has none.
@@ -137,14 +153,18 @@ pub proof fn added_tally_is_true(
   claim is_tally_of(sum.plus(histogram.tally(limit)), in_sum + added, limit)
 }
 
-pub proof fn verdict_is_true(evidence: Evidence, truth: Truth, percent: Percent, limit: Edge) {
+pub proof fn verdict_is_true(
+  evidence: Evidence,
+  truth: Truth,
+  percent: Percent,
+  limit: Edge,
+  min_requests: MinRequests,
+) {
   require truth.fits_at(evidence, limit)
-  claim match evidence.verdict(percent) {
-    :met => truth.in_period().size > 0 and is_met(truth.in_period(), percent, limit)
-    :missed => not is_met(truth.in_period(), percent, limit)
-    :no_requests => truth.in_period().size == 0
+  claim match evidence.verdict(percent, min_requests) {
     :undecided =>
       evidence.inside.unsure > 0 or evidence.borderline.total() > 0 or evidence.hidden > 0
+    decided => decided == true_verdict(truth.in_period(), percent, limit, min_requests)
   }
 
   extremes_are_extreme(evidence, truth, percent, limit)
@@ -172,41 +192,58 @@ pub proof fn edge_leaves_none_unsure(edges: [Edge], counts: [Count], at: Int) {
   first_counts_are_sure(edges, counts, counts.size, at)
 }
 
-pub proof fn advice_is_true(before: Evidence, after: Evidence, percent: Percent) {
+pub proof fn advice_is_true(
+  before: Evidence,
+  after: Evidence,
+  percent: Percent,
+  min_requests: MinRequests,
+) {
   require resolves_posted(after, before)
-  claim if before.edge_effect(percent) == :settles {
+  claim if before.edge_effect(percent, min_requests) == :settles {
     before.hidden == 0
-      and before.verdict(percent) == :undecided
-      and after.verdict(percent) is :met | :missed
+      and before.verdict(percent, min_requests) == :undecided
+      and after.verdict(percent, min_requests) is :met | :missed
   }
 }
 
 // Advice doesn't promise too little either. It leaves out only what no such edge could decide.
-pub proof fn advice_misses_nothing(before: Evidence, after: Evidence, percent: Percent) {
+pub proof fn advice_misses_nothing(
+  before: Evidence,
+  after: Evidence,
+  percent: Percent,
+  min_requests: MinRequests,
+) {
   require resolves_posted(after, before)
-  claim if before.verdict(percent) == :undecided and after.verdict(percent) != :undecided {
-    before.edge_effect(percent) != :no_help
+  claim if before.verdict(percent, min_requests) == :undecided
+      and after.verdict(percent, min_requests) != :undecided {
+    before.edge_effect(percent, min_requests) != :no_help
   }
 }
 
 // And unless there's silence, or widening might lose the edge, it holds back a promise only if that
 // could be broken.
-pub proof fn advice_holds_nothing_back(before: Evidence, percent: Percent) {
+pub proof fn advice_holds_nothing_back(
+  before: Evidence,
+  percent: Percent,
+  min_requests: MinRequests,
+) {
   require before.inside.plus(before.borderline).total() returns _
-  claim if before.edge_effect(percent) == :may_settle
+  claim if before.edge_effect(percent, min_requests) == :may_settle
       and not before.may_lose_edge
       and before.hidden == 0 {
     any after: Evidence {
-      resolves_posted(after, before) and after.verdict(percent) == :undecided
+      resolves_posted(after, before) and after.verdict(percent, min_requests) == :undecided
     }
   }
 
-  if before.edge_effect(percent) != :may_settle or before.may_lose_edge or before.hidden > 0 {
+  if before.edge_effect(percent, min_requests) != :may_settle
+      or before.may_lose_edge
+      or before.hidden > 0 {
     return
   }
 
   // This is the division that leaves it undecided.
   after = closest_call(before, percent)
   prove resolves_posted(after, before)
-  prove after.verdict(percent) == :undecided
+  prove after.verdict(percent, min_requests) == :undecided
 }

@@ -4,7 +4,7 @@
 part proofs/recut
 
 import ./calendar { Period }
-import ./evidence { Evidence, Percent }
+import ./evidence { Evidence, MinRequests, Percent }
 import ./histogram {
   Bucket, Count, Edge, Histogram, Range, are_rising, count_in, is_at_risk, is_merge_of,
   is_exact_merge, is_one_digit, is_range_at, is_tidy, known_over, known_within, max_buckets,
@@ -177,14 +177,17 @@ pub proof fn advised_edge_settles(
   window: Period,
   percent: Percent,
   limit: Edge,
+  min_requests: MinRequests,
 ) {
   require are_recut(recut, rows, limit), after.hidden == before.hidden
   require is_evidence_of(before, rows, window, limit), is_evidence_of(after, recut, window, limit)
-  claim if before.edge_effect(percent) == :settles { after.verdict(percent) is :met | :missed }
+  claim if before.edge_effect(percent, min_requests) == :settles {
+    after.verdict(percent, min_requests) is :met | :missed
+  }
 
   if before.may_lose_edge { return }
   recut_rows_are_sure(recut, rows, window, limit)
-  honesty.advice_is_true(before, after, percent)
+  honesty.advice_is_true(before, after, percent, min_requests)
 }
 
 pub spec fn are_recut(recut: [Row], rows: [Row], edge: Edge) -> Bool {

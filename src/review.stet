@@ -2,7 +2,7 @@
 part proofs/review
 
 import ./calendar { Period, Slot, Windows, overlapped, whole }
-import ./evidence { Evidence, Percent }
+import ./evidence { Evidence, MinRequests, Percent }
 import ./histogram { Edge, Histogram }
 import ./names { Group, Pattern }
 import ./rows { evidence_gains_row, is_evidence_of, overlapping }
@@ -10,7 +10,7 @@ import ./silence { Silence, is_silence_of, silence_by_window }
 import ./state { Row, State, Visited }
 
 // A target apart from its group, which it may share with others.
-pub data Goal { name: Text, percentile: Percent, limit: Edge }
+pub data Goal { name: Text, percentile: Percent, limit: Edge, min_requests: MinRequests }
 pub type GoalsByGroup = Map<Group, List<Goal>>
 
 // Each goal's evidence for each window, each window's silence, and for proofs, the rows that any

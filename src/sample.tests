@@ -1,4 +1,4 @@
-import ./evidence { Verdict }
+import ./evidence { MinRequests, Verdict }
 import ./histogram { highest_edge }
 
 fn whole(edges: [Edge], counts: [Count]) -> Sample {
@@ -76,11 +76,22 @@ fn nearest_rank(durations: [Int], percent: WholePercent) -> Int? {
   durations.sorted().get((durations.size * percent).ceil_div(100) - 1)
 }
 
-fn plain_verdict(requests: [Counted], percent: WholePercent, limit: Int) -> Verdict {
-  values = placements(requests).map(durations => nearest_rank(durations, percent))
-  if values.all(value => value is some(took) and took <= limit) { return :met }
-  if values.all(value => value is some(took) and took > limit) { :missed } else { :undecided }
+fn plain_verdict(
+  requests: [Counted],
+  percent: WholePercent,
+  limit: Int,
+  min_requests: MinRequests,
+) -> Verdict {
+  are_met = placements(requests).map(durations => {
+    nearest_rank(durations, percent).map(took => durations.size < min_requests or took <= limit)
+  })
+
+  if are_met.all(it => it == true) { return :met }
+  if are_met.all(it => it == false) { :missed } else { :undecided }
 }
+
+// From one that leaves no window quiet, to one that's over the most requests of any test here.
+const minimums: [MinRequests] = [1, 2, 3, 4, 5, 6, 7]
 
 test "both bounds can be reached" (requests: FewCounted, percent: WholePercent) {
   values = placements(requests).filter_map(durations => nearest_rank(durations, percent))
@@ -93,8 +104,10 @@ test "a verdict is undecided only if it could go either way" (
   percent: WholePercent,
   limit: Width,
 ) {
-  expect sample_of(requests).evidence(limit).verdict(Percent(percent))
-    == plain_verdict(requests, percent, limit)
+  for min_requests in minimums {
+    expect sample_of(requests).evidence(limit).verdict(Percent(percent), min_requests)
+      == plain_verdict(requests, percent, limit, min_requests)
+  }
 }
 
 // Returns each way that the requests could have been counted, had there been an edge here.
@@ -122,7 +135,7 @@ test "an edge does what the advice says" (
   limit: Width,
   edge: Width,
 ) {
-  check_advice(requests, percent, limit, edge)
+  for min_requests in minimums { check_advice(requests, percent, limit, min_requests, edge) }
 }
 
 // Returns each list of up to 4 requests that are within a limit of 1, straddle it or are over it.
@@ -143,21 +156,38 @@ fn small_mixes() -> List<List<Counted>> {
 
 // A plain run draws few lists in which borderline requests make no difference.
 test "an edge at the limit does what the advice says, for every mix of a few requests" {
+  min_requests = each(minimums)
   for requests in small_mixes()[1..] {
-    for percent in [1, 25, 34, 50, 67, 75, 100] { check_advice(requests, percent, 1, 1) }
+    for percent in [1, 25, 34, 50, 67, 75, 100] {
+      check_advice(requests, percent, 1, min_requests, 1)
+    }
   }
 }
 
-fn check_advice(requests: [Counted], percent: WholePercent, limit: Width, edge: Width) {
-  if plain_verdict(requests, percent, limit) != :undecided { return }
-  is_decided =
-    recounts(requests, edge).map(recount => plain_verdict(recount, percent, limit) != :undecided)
+fn check_advice(
+  requests: [Counted],
+  percent: WholePercent,
+  limit: Width,
+  min_requests: MinRequests,
+  edge: Width,
+) {
+  evidence = sample_of(requests).evidence(limit)
+  verdict = plain_verdict(requests, percent, limit, min_requests)
+  effect = evidence.edge_effect(Percent(percent), min_requests)
+  expect evidence.verdict(Percent(percent), min_requests) == verdict
+  if verdict != :undecided {
+    expect effect == :no_help
+    return
+  }
+
+  is_decided = recounts(requests, edge)
+    .map(recount => plain_verdict(recount, percent, limit, min_requests) != :undecided)
   if edge != limit {
     expect is_decided.has(false)
     return
   }
 
-  match sample_of(requests).evidence(limit).edge_effect(Percent(percent)) {
+  match effect {
     :settles => expect not is_decided.has(false)
     :may_settle => expect is_decided.has(true) and is_decided.has(false)
     :no_help => expect not is_decided.has(true)
@@ -169,7 +199,9 @@ test "silence with no posted requests gives open bounds, and no verdict or advic
   percent = each<Percent>(0.0001, 50, 100)
   expect sample.bounds(percent) == range(no_lower_edge, no_upper_edge)
   evidence = sample.evidence(each(0, highest_edge))
-  expect evidence.verdict(percent) == :undecided and evidence.edge_effect(percent) == :no_help
+  min_requests = each<MinRequests>(1, 1_000_000_000)
+  expect evidence.verdict(percent, min_requests) == :undecided
+  expect evidence.edge_effect(percent, min_requests) == :no_help
 }
 
 // It may not have happened, and may have been on either side of a limit of 1.
@@ -177,15 +209,17 @@ const hidden_request = Counted { above: 0, width: 3, is_borderline: true }
 
 test "with silence, verdicts and advice fit every mix of a few posted and hidden requests" {
   hidden = each(1, 2)
+  min_requests = each(minimums)
   unseen = List.filled(hidden, hidden_request)
   for requests in small_mixes() {
     evidence = Sample { ..sample_of(requests), hidden }.evidence(1)
     for percent in [1, 25, 34, 50, 67, 75, 100] {
-      verdict = plain_verdict(requests + unseen, percent, 1)
-      expect evidence.verdict(Percent(percent)) == verdict
+      verdict = plain_verdict(requests + unseen, percent, 1, min_requests)
+      expect evidence.verdict(Percent(percent), min_requests) == verdict
       could_help = verdict == :undecided
-        and recounts(requests, 1).any(it => plain_verdict(it + unseen, percent, 1) != :undecided)
-      expect evidence.edge_effect(Percent(percent))
+        and recounts(requests, 1)
+          .any(it => plain_verdict(it + unseen, percent, 1, min_requests) != :undecided)
+      expect evidence.edge_effect(Percent(percent), min_requests)
         == if could_help { :may_settle } else { :no_help }
     }
   }

@@ -52,7 +52,7 @@ test "advice names a server whose hour is folded, when another's minute isn't ye
   state.fold(slot_key("a", minute))
 
   var targets: GoalsByGroup = Map()
-  targets[["*"]] = [Goal { name: "median", percentile: 50, limit: 20 }]
+  targets[["*"]] = [Goal { name: "median", percentile: 50, limit: 20, min_requests: 1 }]
   windows = Period { from: Moment.epoch(), to: minute.end() }.split(:minute, 2)
     else panic("it has two minutes")
   advised = advice.advise(state, targets, windows, now: minute.end()).suggestions[0]

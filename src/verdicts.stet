@@ -5,7 +5,7 @@ import server/http { Anyone, Request }
 import server/verbs { Verbs }
 import ./advice
 import ./calendar { Grain, Period, Windows }
-import ./evidence { Evidence, Verdict }
+import ./evidence { Evidence, Verdict, never_quiet }
 import ./histogram { Count }
 import ./inputs { invalid }
 import ./numbers
@@ -33,7 +33,8 @@ fn Question.scope(self, state: State) -> Scope {
     name = row.key()
     if not @target.is_empty() and not @target.has(name) { continue }
     Target { percentile, limit, servers } = row.value()
-    targets.get_or_insert(servers, []).push(Goal { name, percentile, limit })
+    goal = Goal { name, percentile, limit, min_requests: never_quiet }
+    targets.get_or_insert(servers, []).push(goal)
     count += 1
   }
 
@@ -87,7 +88,7 @@ fn verdict_view(
     target: goal.name,
     from: window.from,
     to: window.to,
-    verdict: evidence.verdict(goal.percentile),
+    verdict: evidence.verdict(goal.percentile, goal.min_requests),
     requests: RequestCount { at_least: inside.total(), at_most: both.total() + hidden },
     within_limit: RequestCount { at_least: inside.fast, at_most: both.fast + both.unsure + hidden },
     silent_minutes,
