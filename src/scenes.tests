@@ -38,8 +38,15 @@ pub fn requests_between(from: Str, to: Str) -> (Int, Int) {
   (reply.int_at("requests.at_least"), reply.int_at("requests.at_most"))
 }
 
-pub fn set_target(name: Str, percentile: Str, limit: Str, servers: Str = `["*"]`) -> Reply {
-  body = "\{\"percentile\":{percentile},\"limit_ms\":{limit},\"servers\":{servers}}"
+pub fn set_target(
+  name: Str,
+  percentile: Str,
+  limit: Str,
+  servers: Str = `["*"]`,
+  min_requests: Str? = none,
+) -> Reply {
+  extra = min_requests.map(it => ",\"min_requests\":{it}") else ""
+  body = "\{\"percentile\":{percentile},\"limit_ms\":{limit},\"servers\":{servers}{extra}}"
   anonymous().put("/targets/{name}", body)
 }
 

@@ -5,7 +5,7 @@ import server/saved_state { Tx }
 import server/store
 import ./calendar { Grain, Period, Slot }
 import ./duty { Duty }
-import ./evidence { Percent }
+import ./evidence { MinRequests, Percent }
 import ./histogram { Count, Edge, Histogram, is_merge_of }
 import ./minutes { DayMinutes, Minutes, Run, minute_of, minutes_per_day }
 import ./names { Group, Pattern, is_in_group }
@@ -27,8 +27,14 @@ pub HistogramIndexes is store.Indexes<SlotKey, Histogram> {
   }
 }
 
-// At least `percentile` of these servers' requests, taken together, should be within `limit`.
-pub data Target { percentile: Percent, limit: Edge, servers: Group }
+// At least `percentile` of these servers' requests, taken together, should be within `limit`,
+// in any window that isn't quiet.
+pub data Target {
+  percentile: Percent,
+  limit: Edge,
+  servers: Group,
+  min_requests: MinRequests? = none,
+}
 
 pub type State {
   pub readonly histograms: store.Table<SlotKey, Histogram, store.OnDisk, HistogramIndexes> =

@@ -4,7 +4,7 @@ import json { Json, RawJson }
 import server/http { Anyone, Created, NoLimit, Request, Response }
 import server/rules
 import server/verbs { Verbs }
-import ./evidence { Percent }
+import ./evidence { MinRequests, Percent }
 import ./names { Group, Name }
 import ./numbers { Millis }
 import ./state { Target, database }
@@ -17,7 +17,13 @@ pub fn add_routes(edit router: http.Router<()>) {
 
 const max_targets = 1000
 
-data TargetView is Json { name: Text, percentile: RawJson, limit_ms: RawJson?, servers: Group }
+data TargetView is Json {
+  name: Text,
+  percentile: RawJson,
+  limit_ms: RawJson?,
+  servers: Group,
+  min_requests: MinRequests?,
+}
 
 fn view(name: Str, target: Target) -> TargetView {
   TargetView {
@@ -25,6 +31,7 @@ fn view(name: Str, target: Target) -> TargetView {
     percentile: numbers.percent_json(target.percentile),
     limit_ms: numbers.edge_json(target.limit),
     servers: target.servers,
+    min_requests: target.min_requests,
   }
 }
 
@@ -36,11 +43,22 @@ fn list(_: Anyone, request: Request) -> Targets {
   })
 }
 
-data NewTarget is Json { percentile: Percent, limit_ms: Millis, servers: Group }
+data NewTarget is Json {
+  percentile: Percent,
+  limit_ms: Millis,
+  servers: Group,
+  min_requests: MinRequests?,
+}
 
 fn set(_: Anyone<NoLimit>, request: Request, name: Name, new: NewTarget) -> Response {
   limit = numbers.to_edge(new.limit_ms)
-  target = Target { percentile: new.percentile, limit, servers: new.servers }
+  target = Target {
+    percentile: new.percentile,
+    limit,
+    servers: new.servers,
+    min_requests: new.min_requests,
+  }
+
   database.write(request, rules.no_caller(), (state, _) => {
     is_new = not state.targets.has(name)
     if is_new and state.targets.size() >= max_targets {

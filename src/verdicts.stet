@@ -32,8 +32,8 @@ fn Question.scope(self, state: State) -> Scope {
   for row in state.targets.all() {
     name = row.key()
     if not @target.is_empty() and not @target.has(name) { continue }
-    Target { percentile, limit, servers } = row.value()
-    goal = Goal { name, percentile, limit, min_requests: never_quiet }
+    Target { percentile, limit, servers, min_requests } = row.value()
+    goal = Goal { name, percentile, limit, min_requests: min_requests else never_quiet }
     targets.get_or_insert(servers, []).push(goal)
     count += 1
   }
