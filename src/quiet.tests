@@ -1,5 +1,6 @@
 // Examples of targets with `min_requests`, on the real server.
-import server/scenarios { Reply, day, power_loss, start, wait }
+import server/scenarios { Reply, day, power_loss, start, wait, write_file }
+import ./main
 import ./scenes { get, post, set_entry, set_target, span, verdicts, with_server, yesterday }
 
 with scenarios
@@ -161,5 +162,24 @@ test "min_requests changes no count, percentile, histogram or gap" {
     before = paths.map(path => get(path).body)
     _ = set_api(each("10", "1000000000"))
     expect paths.map(path => get(path).body) == before
+  })
+}
+
+// The last build without `min_requests` saved these. They have the posts and the target of
+// `with_quiet_server`, apart from that field.
+const old_files = embed "before_quiet/"
+
+test "a target that was saved before there was min_requests has none, and can be given one" {
+  scenarios.run(main.main, autostart: false, () => {
+    for (name, contents) in old_files { write_file("data/{name}", contents) }
+    start([])
+    expect get("/targets").json_at("targets.0") == plain_api
+    expect_no_window_is_quiet()
+
+    expect set_api("10").status() == 200
+    power_loss()
+    start([])
+    expect get("/targets").int_at("targets.0.min_requests") == 10
+    expect verdicts(each_minute) == "met met missed undecided met no_requests"
   })
 }

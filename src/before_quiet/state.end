@@ -1,0 +1,2 @@
+
+1439921480 5000 17 2 3719
