@@ -19,11 +19,17 @@ table Group  | patterns: [Str]        | hosts: [Host] {
   mixed      | ["web1", "db", "gone"] | [:db, :web1]
 }
 
-table Goal | percent: Int | limit: Int | group: Group {
-  fast     | 25           | 1          | :everything
-  median   | 50           | 3          | :mixed
-  most     | 75           | 3          | :web
-  slowest  | 100          | 5          | :web
+table Goal | percent: Int | limit: Int | group: Group | min_requests: Int? {
+  fast     | 25           | 1          | :everything  | none
+  lenient  | 50           | 1          | :everything  | 7
+  median   | 50           | 3          | :mixed       | none
+  most     | 75           | 3          | :web         | none
+  night    | 75           | 3          | :mixed       | 3
+  slowest  | 100          | 5          | :web         | none
+}
+
+fn Goal.is_quiet(self, requests: Int) -> Bool {
+  @min_requests is some(least) and 0 < requests < least
 }
 
 const percents = [1, 50, 75, 100]
@@ -142,10 +148,10 @@ fn nearest_rank(durations: [Int], percent: Int) -> Int? {
   durations.sorted().get((durations.size * percent).ceil_div(100) - 1)
 }
 
-fn Model.true_percentile(self, group: Group, span: Span, percent: Int) -> Int? {
+fn Model.true_durations(self, group: Group, span: Span) -> List<Int> {
   served = @served + @silent(group, span).flat_map(it => it.served())
   asked = served.filter(it => group.hosts.has(it.host) and span.from <= it.second < span.to)
-  nearest_rank(asked.map(it => it.took), percent)
+  asked.map(it => it.took)
 }
 
 // Returns the percentile with each number of the borderline durations, taken from the front.
@@ -167,13 +173,24 @@ fn bounds(known: [Known], percent: Int) -> (Int, Int)? {
 
 type Verdict = met | missed | undecided | no_requests
 
+fn true_verdict(durations: [Int], goal: Goal) -> Verdict {
+  took = nearest_rank(durations, goal.percent) else return :no_requests
+  if goal.is_quiet(durations.size) or took <= goal.limit { :met } else { :missed }
+}
+
+// Tries each number of the borderline requests, at their slowest and at their fastest.
 fn verdict_on(known: [Known], goal: Goal) -> Verdict {
-  if known.all(it => it.is_borderline) {
-    return if known.is_empty() { :no_requests } else { :undecided }
+  inside = known.filter(it => not it.is_borderline)
+  borderline = known.filter(it => it.is_borderline)
+  slowest = inside.map(it => it.up_to) + borderline.map(it => it.up_to).sorted().reversed()
+  fastest = inside.map(it => it.above + 1) + borderline.map(it => it.above + 1).sorted()
+  verdict = true_verdict(slowest, goal)
+  is_sure = every size in inside.size..=known.size {
+    true_verdict(slowest[..size], goal) == verdict
+      and true_verdict(fastest[..size], goal) == verdict
   }
 
-  (above, up_to) = bounds(known, goal.percent) else panic("there are requests")
-  if up_to <= goal.limit { :met } else if above >= goal.limit { :missed } else { :undecided }
+  if is_sure { verdict } else { :undecided }
 }
 
 data Count { at_least: Int, at_most: Int }
@@ -248,7 +265,7 @@ fn Model.check_group(self, group: Group, span: Span) {
   given = reply.percentiles.map(it => closed(it.above_ms, it.up_to_ms))
   expect given == percents.filter_map(percent => bounds(known, percent))
   for at, percent in percents {
-    truth = @true_percentile(group, span, percent) else continue
+    truth = nearest_rank(@true_durations(group, span), percent) else continue
     expect given[at].0 < truth <= given[at].1
   }
 }
@@ -295,11 +312,7 @@ fn Model.check_verdicts(self, query: Str, windows: [Span]) {
       silent_minutes: @silent(goal.group, window).size,
     }
 
-    truth: Verdict = match @true_percentile(goal.group, window, goal.percent) {
-      some(took) => if took <= goal.limit { :met } else { :missed }
-      none => :no_requests
-    }
-
+    truth = true_verdict(@true_durations(goal.group, window), goal)
     expect judged.verdict == :undecided or judged.verdict == truth
   }
 }
@@ -394,7 +407,8 @@ type Actions = List<Action> where it.size <= 12
 fn Model.begin() -> Model {
   for goal in Goal.all {
     servers = json.encode(goal.group.patterns)
-    expect set_target(goal.name, "{goal.percent}", "{goal.limit}", servers).status() == 201
+    least = goal.min_requests.map(it => "{it}")
+    expect set_target(goal.name, "{goal.percent}", "{goal.limit}", servers, least).status() == 201
   }
 
   Model {}
