@@ -4,7 +4,7 @@
 // A duration here is a whole number of nanoseconds, of any size.
 part proofs/honesty
 
-import ./evidence { Evidence, MinRequests, Percent, Verdict }
+import ./evidence { Evidence, MinRequests, Percent, Verdict, never_quiet }
 import ./histogram {
   Count, Edge, Histogram, Tally, are_rising, is_merge_of, known_over, known_within, posted_over,
   posted_within, no_lower_edge, no_upper_edge,
@@ -170,6 +170,38 @@ pub proof fn verdict_is_true(
   extremes_are_extreme(evidence, truth, percent, limit)
 }
 
+pub proof fn quiet_window_is_met(evidence: Evidence, percent: Percent, min_requests: MinRequests) {
+  spec fewest = evidence.inside.total()
+  spec most = fewest + evidence.borderline.total() + evidence.hidden
+  claim if 0 < fewest and most < min_requests {
+    evidence.verdict(percent, min_requests) == :met
+      and evidence.edge_effect(percent, min_requests) == :no_help
+  }
+}
+
+pub proof fn busy_window_is_not_excused(
+  evidence: Evidence,
+  percent: Percent,
+  min_requests: MinRequests,
+) {
+  claim if evidence.inside.total() >= min_requests {
+    evidence.verdict(percent, min_requests) == evidence.verdict(percent, never_quiet)
+      and evidence.edge_effect(percent, min_requests) == evidence.edge_effect(percent, never_quiet)
+  }
+}
+
+// Setting or raising `min_requests` costs no window its `met`, and makes none `missed`.
+pub proof fn higher_minimum_is_no_worse(
+  evidence: Evidence,
+  percent: Percent,
+  low: MinRequests,
+  high: MinRequests,
+) {
+  require low <= high
+  claim if evidence.verdict(percent, low) == :met { evidence.verdict(percent, high) == :met }
+  claim if evidence.verdict(percent, high) == :missed { evidence.verdict(percent, low) == :missed }
+}
+
 // Whether `after` is `before`, with each of its unsure requests found to be fast or slow.
 pub spec fn resolves(after: Tally, before: Tally) -> Bool {
   after.unsure == 0
@@ -243,7 +275,12 @@ pub proof fn advice_holds_nothing_back(
   }
 
   // This is the division that leaves it undecided.
-  after = closest_call(before, percent)
+  after = if before.inside.total() < min_requests {
+    slowest(before)
+  } else {
+    closest_call(before, percent)
+  }
+
   prove resolves_posted(after, before)
   prove after.verdict(percent, min_requests) == :undecided
 }

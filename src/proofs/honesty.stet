@@ -96,6 +96,13 @@ spec fn with_fast(tally: Tally, found_fast: Int) -> Tally {
   Tally { fast: tally.fast + found_fast, slow: tally.slow + tally.unsure - found_fast }
 }
 
+// The division in which none of the unsure requests is fast.
+spec fn slowest(before: Evidence) -> Evidence {
+  require before.inside.plus(before.borderline).total() returns _
+
+  Evidence { inside: with_fast(before.inside, 0), borderline: with_fast(before.borderline, 0) }
+}
+
 // The division in which just enough of the inside requests are fast for the target not to be
 // missed.
 spec fn closest_call(before: Evidence, percent: Percent) -> Evidence {
