@@ -75,6 +75,19 @@ try:
     assert len(call("GET", f"/verdicts?{question}")["verdicts"]) == 100_000
     assert call("GET", f"/advice?{question}")["edges"][0]["servers"] == [name]
 
+    # Under the largest min_requests, the next day is quiet until its last request is posted.
+    for n in range(1000):
+        target = {"percentile": 50, "limit_ms": 7000 + n, "servers": group, "min_requests": MOST}
+        assert call("PUT", f"/targets/t{n}", target)["min_requests"] == MOST
+
+    for count, verdict in [(MOST - 1, "met"), (1, "missed")]:
+        posted = {"server": name, "minute": minute(1440), "edges_ms": [9000], "counts": [0, count]}
+        call("POST", "/histograms", posted, 201)
+        next_day = call("GET", f"/verdicts?{question}")["verdicts"][1::100]
+        assert [each["verdict"] for each in next_day] == [verdict] * 1000
+
+    assert call("GET", f"/advice?{question}")["edges"][0]["servers"] == [name]
+
     server.terminate()
     assert server.wait(30) == 0, "the server didn't stop cleanly"
 finally:
