@@ -32,7 +32,7 @@ None.
 - In a minute that has no post and isn't silent, a server is taken to have had no requests.
 - There may be 1,000 targets. A question may have 100 percentiles, make 100,000 verdicts, or list 100,000 gaps, and past that it gets 400.
 - A verdict uses the target as it is now, even for a period before it was set. Asking for a target that doesn't exist gets 404. Targets are listed in the order of their names.
-- A target may have a `min_requests` from 1 to 1,000,000,000, which outlasts a crash and is shown only if it's set. A `PUT` without it, or with null, removes it. Any other value gets 400, and changes nothing.
+- A target may have a `min_requests` from 1 to 1,000,000,000, which outlasts a crash and is shown only if it's set. A `PUT` without it, or with null, removes it. Any other value gets 400, and changes nothing. It may be written as 10.0, but not with an exponent.
 - A window that had some requests, but fewer than `min_requests` among all of the target's servers, meets the target however slow they were. Its requests still count in any longer window, and advice asks for no edge on its account.
 - That goes by the requests that the window really had, so rules 3 and 6 apply. If borderline or hidden requests leave it open whether the window was quiet, it's never `missed`, and an edge never `settles` it. It's `met` just if every choice of those that reaches `min_requests` meets the percentile.
 - A window that has only borderline or hidden requests is undecided, even if they're fewer than `min_requests`, since it may have had none. Its percentile's bounds hold if it had any.

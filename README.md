@@ -33,13 +33,19 @@ So a target of 300 ms is `undecided`, and an edge there would have settled it:
 | `GET /servers` | Lists the servers, and how many requests each has reported |
 | `GET /histogram?from&to&server` | Gives the merged buckets, which may overlap |
 | `GET /percentiles?from&to&server&p` | Gives bounds for each `p`. A null bound is open. With no requests and no silence, the list is empty |
-| `PUT /targets/NAME`, `DELETE /targets/NAME`, `GET /targets` | Sets, removes and lists targets |
+| `PUT /targets/NAME`, `DELETE /targets/NAME`, `GET /targets` | Sets, removes and lists targets. A target may have `min_requests` |
 | `GET /verdicts?from&to` | Calls each target `met`, `missed`, `undecided` or `no_requests`. Add `per=minute`, `hour` or `day` for a verdict on each, and `target` to choose targets |
 | `GET /advice?from&to` | Takes the same query. Lists edges, best first, with how many of those verdicts each `settles` for certain and how many more it `may_settle`, and the servers that need it |
 | `PUT /roster/NAME`, `DELETE /roster/NAME`, `GET /roster` | Sets, removes and lists the servers that should be posting. Removing one keeps its posts |
 | `GET /gaps?from&to&server` | Gives the number of `silent_minutes`, and each gap's `server`, `from` and `to` |
 
 A period includes `from` and not `to`, which are RFC 3339 times. `server`, `p` and `target` may be repeated. A `server` is a name, or the start of one followed by `*`. Errors are JSON, with `error`, `message` and sometimes `field`.
+
+**Quiet windows.** With few requests, one slow one misses a target. So give it a `min_requests`, from 1 to 1,000,000,000. A window that had some requests, but fewer than that among all of the target's servers, is then `met` however slow they were, and advice asks for no edge on its account. They still count in any longer window. Putting the target without it removes it.
+
+    curl -X PUT 127.0.0.1:8080/targets/api --json '{"percentile": 90, "limit_ms": 300, "servers": ["api*"], "min_requests": 10}'
+
+Borderline and hidden requests, which are explained below, may leave it open whether a window was quiet. Then it's `met` if that's so either way, and otherwise `undecided`. One that may have had no requests is `undecided` too, so ask about quiet minutes before they're folded. An older build refuses the data once a target has a `min_requests`.
 
 **Folding.** An hour's minutes are folded together 2 days after it ends, and a day's hours 60 days after it ends, in UTC. That loses when requests happened, and keeps their buckets and which minutes were posted. If a period cuts through a stored minute, hour or day, its requests are *borderline*: any of them may be in the period. The count is then a range, and the bounds and verdicts allow for every choice. So ask about whole hours or days for the closest answers on old data.
 
@@ -72,25 +78,27 @@ src/honesty.stet, src/history.stet, src/hidden.stet and src/recut.stet state the
 **Answering**
 - A question finds each of its group's histograms that overlaps its period or window, once, and no others. One counts as inside just if all of its slot is in the period, and otherwise as borderline.
 - `per` cuts a period into one window for each minute, hour or day that it overlaps, with no gaps.
-- Suppose that every unposted request was in a silent minute, and none of those had more than its `max_per_minute`. Then for the requests that the group really served in the period, posted and hidden, the count is within its range, the percentile is within its bounds, and `met`, `missed` and `no_requests` are true. A verdict is `undecided` only if some request straddles the limit or is borderline, or there's silence.
+- Suppose that every unposted request was in a silent minute, and none of those had more than its `max_per_minute`. Then for the requests that the group really served in the period, posted and hidden, the count is within its range, the percentile is within its bounds, and `met`, `missed` and `no_requests` are true, where a window that really was quiet counts as met. A verdict is `undecided` only if some request straddles the limit or is borderline, or there's silence.
+- A window that's sure to have had some requests, and fewer than `min_requests`, is `met`, and no edge is said to help it. One that's sure to have had at least that many is judged, and advised on, as if there were no `min_requests`. Setting or raising it never takes away a `met`, or adds a `missed`.
 - If an edge is said to settle a verdict, then the same posts with that edge, merged and folded in the same order, give `met` or `missed`, however their requests divide around it. That includes posts that already had the edge. It's never said of a window with silence.
 - Advice doesn't promise too little. If an edge at the limit could decide a verdict, it `settles` or `may_settle` it. It's only `may_settle` if the requests could divide so as to leave it undecided, widening might lose the edge, or there's silence.
 
 **Where the proofs stop**
 - They cover calls that return. A total past 2^63, which takes millions of the largest posts, would fail each request that needs it.
 - They take Stet's store on trust. Those about answering and finding silence also suppose that it gives just the rows between two keys (`keeps_key_order`), which is only tested.
-- They start at `Histogram.from_edges` and `State.record`, and end at `Sample.bounds`, `Evidence.verdict` and `Evidence.edge_effect`. That the routes pass those the right values, such as each target's own group, the clock's time and a percentile's hidden requests, and send back what they return, is only tested.
+- They start at `Histogram.from_edges` and `State.record`, and end at `Sample.bounds`, `Evidence.verdict` and `Evidence.edge_effect`. That the routes pass those the right values, such as each target's own group and `min_requests`, the clock's time and a percentile's hidden requests, and send back what they return, is only tested.
 - They're about a store that this code has written from the start. Rows that are already saved aren't checked against them.
 
 ## What's only tested
 - The routes, with their JSON, the servers that they name, the list and total of `/gaps`, and the counting and ranking of advice. src/model.tests works out each answer about a period from a plain list of true requests, for several groups, percentiles, targets, windows and rosters, through folds and power losses.
 - That folds happen when they're due.
-- That no closer bounds or firmer verdict would follow from the buckets, and that an edge which `may_settle` a verdict really could. These are compared with every placement of a few requests, including hidden ones.
+- That no closer bounds or firmer verdict would follow from the buckets, and that an edge which `may_settle` a verdict really could. These are compared with every placement of a few requests, including hidden ones, under each small `min_requests`.
 - Taking the advice on the real server, on both sides of the limit on buckets, in src/advice.tests.
 - That an accepted histogram outlasts a crash, and that a retry within a day isn't counted twice, through restarts, folds and faults.
 - That a question asked during a fold counts each request once, in src/folding.tests and test/folding.py.
 - Which roster entries are refused, and that the roster and the posted minutes outlast a crash.
-- That data from before the roster opens, on files that the older build saved, in src/gaps.tests.
+- Which values of `min_requests` are refused, that it outlasts a crash, and that it changes only verdicts and advice, in src/quiet.tests.
+- That data from before the roster or `min_requests` opens, on files that the older builds saved, in src/gaps.tests and src/quiet.tests.
 - The largest inputs, in test/largest.py and test/silence.py. That also times years of silence against a minute of it.
 - That targets on one group share the cost of reading it, and that a merge costs about the same wherever its new buckets go, in test/cost.py.
 
