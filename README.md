@@ -64,10 +64,10 @@ A server's minute is *silent* if it's in one of its spans, has ended by the serv
 src/honesty.stet, src/history.stet, src/hidden.stet and src/recut.stet state the promises about the requests' true times and durations.
 
 **Storing and folding**
-- If the posted counts are true, the histogram is true of those requests.
+- If a post's counts are right, its histogram is *true*: it has the right count, and all that it shows about the requests' durations is so.
 - Merging keeps the count exactly, and keeps each request in its bucket unless there'd be over 20,000 buckets. A widened histogram is still true.
-- Every change to the store, by any route or job, is one post, one fold, or leaves the requests alone. A post adds to one histogram and to that server's count. A fold merges a slot into a longer one that contains it, of the same server, and changes no other.
-- So if the posts are true, the store has each request once, under its own server, in a slot that it happened in, and in a histogram that's true of it.
+- Only a post or a fold changes the stored requests. A post adds to one histogram and to that server's count. A fold merges one of a server's minutes or hours into the hour or day that contains it, and changes no other.
+- So if the posts are right, and no request is posted twice, the store has each request once. It's under its own server, in a minute, hour or day that it happened in, and in a true histogram. Telling a retry from a new post is only tested.
 - The store's grand total is the total that was reported. That one rule is also checked on every change.
 
 **Silence**
@@ -76,17 +76,21 @@ src/honesty.stet, src/history.stet, src/hidden.stet and src/recut.stet state the
 - Each period or window counts each of its group's silent minutes once, and allows just `max_per_minute` hidden requests for each.
 
 **Answering**
-- A question finds each of its group's histograms that overlaps its period or window, once, and no others. One counts as inside just if all of its slot is in the period, and otherwise as borderline.
+- A question finds each of its group's histograms that overlaps its period or window, once, and no others. One is borderline just if the period cuts through its minute, hour or day.
 - `per` cuts a period into one window for each minute, hour or day that it overlaps, with no gaps.
-- Suppose that every unposted request was in a silent minute, and none of those had more than its `max_per_minute`. Then for the requests that the group really served in the period, posted and hidden, the count is within its range, the percentile is within its bounds, and `met`, `missed` and `no_requests` are true, where a window that really was quiet counts as met. A verdict is `undecided` only if some request straddles the limit or is borderline, or there's silence.
-- A window that's sure to have had some requests, and fewer than `min_requests`, is `met`, and no edge is said to help it. One that's sure to have had at least that many is judged, and advised on, as if there were no `min_requests`. Setting or raising it never takes away a `met`, or adds a `missed`.
+- Suppose that every unposted request was in a silent minute, and no such minute had more than its `max_per_minute`. Then these are true of all the requests that the group really served in the period:
+  - The percentile is within its bounds, and the count is within the range that comes with them.
+  - A verdict of `met`, `missed` or `no_requests` is right. A window that really was quiet counts as met. The `requests` and `within_limit` ranges that come with a verdict are only tested.
+- A verdict is `undecided` only if a bucket with requests straddles the limit, some request is borderline, or there's silence.
+- A window that's sure to have had some requests, and fewer than `min_requests`, is `met`, and no edge is said to help it. One that's sure to have had at least that many is judged, and advised on, as if there were no `min_requests`.
+- Setting or raising `min_requests` never takes away a `met`, or adds a `missed`.
 - If an edge is said to settle a verdict, then the same posts with that edge, merged and folded in the same order, give `met` or `missed`, however their requests divide around it. That includes posts that already had the edge. It's never said of a window with silence.
-- Advice doesn't promise too little. If an edge at the limit could decide a verdict, it `settles` or `may_settle` it. It's only `may_settle` if the requests could divide so as to leave it undecided, widening might lose the edge, or there's silence.
+- Advice doesn't promise too little. If an edge at the limit could decide a verdict, advice says that it `settles` or `may_settle` it. It says `may_settle` only when the requests could divide so as to leave it undecided, widening might lose the edge, or there's silence.
 
 **Where the proofs stop**
 - They cover calls that return. A total past 2^63, which takes millions of the largest posts, would fail each request that needs it.
 - They take Stet's store on trust. Those about answering and finding silence also suppose that it gives just the rows between two keys (`keeps_key_order`), which is only tested.
-- They start at `Histogram.from_edges` and `State.record`, and end at `Sample.bounds`, `Evidence.verdict` and `Evidence.edge_effect`. That the routes pass those the right values, such as each target's own group and `min_requests`, the clock's time and a percentile's hidden requests, and send back what they return, is only tested.
+- They start once a post has been read (`Histogram.from_edges`, `State.record`), and end once an answer has been worked out (`Sample.bounds`, `Evidence.verdict`, `Evidence.edge_effect`). It's only tested that the routes send back that answer, and work it out from the right values, such as each target's own group and `min_requests`, the clock's time and a percentile's hidden requests.
 - They're about a store that this code has written from the start. Rows that are already saved aren't checked against them.
 
 ## What's only tested
