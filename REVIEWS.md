@@ -12,6 +12,13 @@
 - What it did: both got 201, and `/servers` showed 6, with no warning. From two more addresses, other field order made it 9, and just a trailing newline made it 12. A post can't be removed, so the counts stay wrong.
 - It takes both differences. The same bytes from another address got 409 `unsure`, and the respaced post from the first address got 409 `key_reused`.
 
+**2. A question that takes about 250 ms sometimes gets 500, even on an idle server.** Have `web-0` to `web-99` each post every minute of 2200-01-01, with `"edges_ms":[100,500],"counts":[80,10,1]`. Put 60 targets on `["web-*"]`, at 90% within 100, 110, … 690 ms. Then ask `/verdicts?per=minute` from the start of that day, for 300, 305, … 1,440 minutes, one question at a time.
+
+- The right answer: 200 each time. These are within NOTES.md's limits, and README.md gives a question 30 s.
+- What it did: 4 of the 229 got 500, each after 259 ms. The whole day took 373 ms and got 200, so asking for more can succeed where less fails. Which periods fail depends on the machine's speed.
+- `/histogram` does it too, with `over_cpu`: "this needs more CPU time than a request's limit of 250 ms". That was 1 of 175 questions about 450 to 798 minutes of a server with 999 new edges in each. The same sweep as for `/verdicts` gave no failure on `/advice` or `/percentiles`, whose answers are small.
+- **It can turn the gate red.** test/cost.py got that 500 from `/histogram` when this review was first submitted, with no code changed. It then passed alone, and in 12 more runs, four at a time. The test is right to expect 200.
+
 ### For the owner to decide
 README.md or NOTES.md allows each of these, but they could hurt. In the first three, the target is 90% within 300 ms with `min_requests` 10.
 1. **An outage can look like a quiet window, and be `met`.** `api-1` posted 500 requests in one minute and nothing in the next, when `api-2` posted 9 that were all over 500 ms. That minute was `met`. With `api-1` on the roster it was `undecided`. Should README.md tell users of `min_requests` to put every server on the roster?
