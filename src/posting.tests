@@ -3,8 +3,7 @@ import tasks
 import server/scenarios {
   Reply, anonymous, becomes_true, day, kill, power_loss, send_sigterm, start, wait,
 }
-import ./main
-import ./scenes { eight, get, histogram_json, with_server }
+import ./scenes { eight, get, histogram_json, send_from, with_proxied_server, with_server }
 
 with scenarios
 
@@ -92,19 +91,79 @@ test "a refused post doesn't use up its key, and another can't reuse one that's 
   })
 }
 
-fn post_from(address: Str, counts: Str) -> Reply {
-  client = anonymous().with_header("x-forwarded-for", address).with_header("idempotency-key", "a-1")
-  client.post("/histograms", histogram_json("a", eight, "[10]", counts))
-}
-
 test "from another address, a retry is refused, and a different post may use the key" {
-  scenarios.run(main.main, settings: ["STET_BEHIND_PROXY=http", "HOSTS=127.0.0.1"], () => {
+  with_proxied_server(() => {
     expect_accepted(post_from("10.0.0.1", "[3,4]"))
     expect_accepted(post_from("10.0.0.2", "[4,3]"))
-    retried = post_from("10.0.0.3", "[3,4]")
-    expect retried.status() == 409 and retried.text_at("error") == "unsure"
+    expect_unsure(post_from("10.0.0.3", "[3,4]"))
     expect_accepted(post_from("10.0.0.1", "[3,4]"))
     expect_counted(14)
+  })
+}
+
+fn post_from(address: Str, counts: Str) -> Reply {
+  send_from(address, "a-1", histogram_json("a", eight, "[10]", counts))
+}
+
+fn expect_unsure(reply: Reply) {
+  expect reply.status() == 409 and reply.text_at("error") == "unsure"
+  expect reply.header("x-key-conflict") == "unsure"
+}
+
+// Returns six ways to write one post of 3 requests, for 10:00 on that date.
+fn spellings(date: Str) -> List<Text> {
+  minute = "{date}T10:00:00Z"
+  plain = histogram_json("r", minute, "[100,500]", "[2,0,1]")
+  [
+    plain,
+    plain.replace(",", ", "),
+    "\{\"counts\":[2,0,1],\"edges_ms\":[100,500],\"minute\":\"{minute}\",\"server\":\"r\"}",
+    "{plain}\n",
+    plain.replace("100,", "100.0,"),
+    plain.replace("10:00:00Z", "11:00:00+01:00"),
+  ]
+}
+
+test "a retry from another address is refused however it's written" {
+  stop = each(Stop.stays_up, Stop.killed)
+  (date, folds) = each(("2027-02-28", false), ("2026-11-21", true))
+  bodies = spellings(date)
+  with_proxied_server(() => {
+    expect send_from("10.0.0.1", "r-1000", bodies[0]).status() == 201
+    wait(2m)
+    expect is_folded("{date}T10:00:00Z", "{date}T10:01:00Z") == folds
+    restart(stop)
+    for n in 1..bodies.size { expect_unsure(send_from("10.0.1.{n}", "r-1000", bodies[n])) }
+    expect_counted(3)
+  })
+}
+
+test "a post that several addresses write differently and send at once is counted once" {
+  bodies = spellings("2027-02-28")
+  with_proxied_server(() => {
+    replies = simulate(only: [], () => {
+      tasks.map_index(bodies.size, n => send_from("10.0.1.{n}", "r-1000", bodies[n]))
+    })
+
+    expect replies.map(reply => reply.status()).sorted() == [201, 409, 409, 409, 409, 409]
+    expect_counted(3)
+  })
+}
+
+test "another post under the key counts, and so does the same post under another key or none" {
+  first = spellings("2027-02-28")[0]
+  with_proxied_server(() => {
+    expect send_from("10.0.0.1", "r-1000", first).status() == 201
+    expect send_from("10.0.0.2", "r-1000", first.replace(`"r"`, `"q"`)).status() == 201
+    expect send_from("10.0.0.3", "r-1000", first.replace("2,0,1", "1,0,0")).status() == 201
+    expect send_from("10.0.0.1", "r-1001", first).status() == 201
+    expect send_from("10.0.0.1", none, first).status() == 201
+
+    expect send_from("10.0.0.1", "r-1000", first).status() == 201
+    reused = send_from("10.0.0.1", "r-1000", first.replace("2,0,1", "9,0,0"))
+    expect reused.status() == 409 and reused.text_at("error") == "key_reused"
+    expect get("/servers").json_at("servers")
+      == `[{"name":"q","requests":3},{"name":"r","requests":10}]`
   })
 }
 

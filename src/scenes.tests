@@ -5,6 +5,17 @@ import ./main
 
 pub fn with_server(scenario: fn()) { scenarios.run(main.main, scenario) }
 
+// Behind a proxy, a test can choose each client's address.
+pub fn with_proxied_server(scenario: fn()) {
+  scenarios.run(main.main, settings: ["STET_BEHIND_PROXY=http", "HOSTS=127.0.0.1"], scenario)
+}
+
+pub fn send_from(address: Str, key: Str?, histogram: Str) -> Reply {
+  var client = anonymous().with_header("x-forwarded-for", address)
+  if key is some(text) { client = client.with_header("idempotency-key", text) }
+  client.post("/histograms", histogram)
+}
+
 pub fn histogram_json(server: Str, minute: Str, edges: Str, counts: Str) -> Text {
   "\{\"server\":\"{server}\",\"minute\":\"{minute}\",\"edges_ms\":{edges},\"counts\":{counts}}"
 }
