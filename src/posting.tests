@@ -1,7 +1,8 @@
 // Retries under an idempotency key.
 import tasks
 import server/scenarios {
-  Reply, anonymous, becomes_true, day, kill, power_loss, send_sigterm, start, wait,
+  Reply, anonymous, becomes_true, day, kill, power_loss, read_file_bytes, remove_file, send_sigterm,
+  start, wait, write_file,
 }
 import ./scenes { eight, get, histogram_json, send_from, with_proxied_server, with_server }
 
@@ -179,5 +180,30 @@ test "whatever fails as a late post is saved and folded, its retry is counted on
     expect becomes_true(5m, () => is_folded(minute, "2020-01-01T01:00:00Z"))
     restart(:power_cut)
     expect_counted(7)
+  })
+}
+
+type Damage = removed | cut_short | first_byte_changed
+
+test "a retry adds nothing after the library's file of repeats is damaged" {
+  damage = each(Damage.all)
+  path = "data/state.repeats"
+  with_server(() => {
+    expect_accepted(post_under_key(eight))
+    send_sigterm()
+    saved = read_file_bytes(path) else panic("the server saves that file")
+    match damage {
+      :removed => remove_file(path)
+      :cut_short => write_file(path, saved[..10])
+      :first_byte_changed => write_file(path, [~saved[0]] + saved[1..])
+    }
+
+    start([])
+    expect_unsure(post_under_key(eight))
+    expect_counted(7)
+
+    // Nothing else is turned away on that account.
+    expect_accepted(post_under_key(eight, "[4,3]"))
+    expect_counted(14)
   })
 }
