@@ -8,7 +8,7 @@ None.
 2. No request is lost or counted twice, however histograms are merged or folded.
 3. A target is called met or missed only if that's so wherever the requests fell inside their buckets.
 4. If I'm told that an edge settles a verdict, then with that edge it wouldn't have been undecided.
-5. A histogram that was accepted outlasts a crash, and a retry under the same key isn't counted again, for a day from the key's first use.
+5. A histogram that was accepted outlasts a crash. The same post under the same key is counted once within a day of its first use, whoever sends it and however it's written, and no other accepted post is lost.
 6. If no silent minute had more than its `max_per_minute`, then counts, bounds and verdicts are true of the posted and hidden requests together.
 7. Which minutes are silent never depends on the order of posts, folds, restarts and setting the roster. The one exception is what was folded before there was a roster, which README.md explains.
 8. With no silent minute, the roster changes no answer.
@@ -25,7 +25,9 @@ None.
 - A name has 1 to 200 ASCII letters, digits or `- _ . :`, and its case matters. A target's or a roster entry's name that doesn't fit gets 404, and `.` or `..` gets 400.
 - Edges and limits are from 0 to 1,000,000,000 ms with up to 6 decimal places, and a percentile is over 0 and up to 100 with up to 4. A finer number is refused, and never rounded.
 - A posted histogram has up to 1,000 rising edges, and up to 1,000,000,000 requests in each bucket. Its `minute` is the start of one, and may be any time, past or future.
-- A different post under a key that the same address has in use gets 409 `key_reused`. A retry from another address gets 409 `unsure`, and isn't counted again. A post that's refused doesn't use up its key.
+- Two posts are the same if they have the same server, minute, edges and counts, however those are written. Keys are compared exactly, and a retry doesn't lengthen its key's day.
+- Under a key that its own address has in use, an exact copy gets 201, and anything else gets 409 `key_reused`, even the same post written differently. Neither adds anything.
+- From another address, the same post under that key gets 409 `unsure` and adds nothing, but a different post counts. So does any post without a key. A post that's refused doesn't use up its key.
 - Times are read to the microsecond, and finer digits are dropped.
 - A group has up to 1,000 names or patterns, of 20,000 bytes in all. One that matches no server adds nothing, and a server that's matched twice counts once.
 - A query's unknown fields are ignored, so `server` doesn't narrow a verdict or advice.

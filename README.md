@@ -41,6 +41,10 @@ So a target of 300 ms is `undecided`, and an edge there would have settled it:
 
 A period includes `from` and not `to`, which are RFC 3339 times. `server`, `p` and `target` may be repeated. A `server` is a name, or the start of one followed by `*`. Errors are JSON, with `error`, `message` and sometimes `field`.
 
+**Retries.** For a day, the same post under the same key adds nothing, whoever sends it and however its JSON is written. An exact copy from the same address gets 201 again, and any other retry gets 409.
+
+If the data folder's `state.repeats` is lost or damaged, the server starts with a new one. It no longer knows which address used each earlier key, so every retry of those posts gets 409 `unsure`, and still adds nothing. A key that an older build saved is weaker for the rest of its day: it only stops an exact copy from another address, and nothing if that file is damaged. An older build may refuse the data once this one has taken a post with a key.
+
 **Quiet windows.** With few requests, one slow one misses a target. So give it a `min_requests`, from 1 to 1,000,000,000. A window that had some requests, but fewer than that among all of the target's servers, is then `met` however slow they were, and advice asks for no edge on its account. They still count in any longer window. Putting the target without it removes it.
 
     curl -X PUT 127.0.0.1:8080/targets/api --json '{"percentile": 90, "limit_ms": 300, "servers": ["api*"], "min_requests": 10}'
@@ -98,7 +102,7 @@ src/honesty.stet, src/history.stet, src/hidden.stet and src/recut.stet state the
 - That folds happen when they're due.
 - That no closer bounds or firmer verdict would follow from the buckets, and that an edge which `may_settle` a verdict really could. These are compared with every placement of a few requests, including hidden ones, under each small `min_requests`.
 - Taking the advice on the real server, on both sides of the limit on buckets, in src/advice.tests.
-- That an accepted histogram outlasts a crash, and that a retry within a day isn't counted twice, through restarts, folds and faults.
+- That an accepted histogram outlasts a crash, and that a retry within a day isn't counted twice, through restarts, folds and faults. src/retries.tests compares that with a model, for several addresses, keys and spellings, and test/damage.py tries it with each data file damaged.
 - That a question asked during a fold counts each request once, in src/folding.tests and test/folding.py.
 - Which roster entries are refused, and that the roster and the posted minutes outlast a crash.
 - Which values of `min_requests` are refused, that it outlasts a crash, and that it changes only verdicts and advice, in src/quiet.tests.

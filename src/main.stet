@@ -14,6 +14,7 @@ import server/saved_state_disk
 import ./gaps
 import ./posting
 import ./reports
+import ./retries { Fingerprint }
 import ./roster
 import ./state { SlotKey, State, database }
 import ./targets
@@ -35,9 +36,14 @@ fn add_routes(edit router: http.Router<()>) {
   router.background(
     () => jobs.when_due(database, state => state.histograms.times(it => it.folds), fold)
   )
+
+  router.background(
+    () => jobs.when_due(database, state => state.keyed_posts.times(it => it.expires), forget)
+  )
 }
 
 fn fold(edit state: State, edit _tx: Tx, key: SlotKey) { state.fold(key) }
+fn forget(edit state: State, edit _tx: Tx, post: Fingerprint) { state.keyed_posts.remove(post) }
 
 // One collector or proxy may post for thousands of servers, with a new key for each minute of each.
 const store_options = saved_state.Options { max_idempotency_keys_per_caller: 20_000_000 }

@@ -1,4 +1,5 @@
 // The route by which servers post their histograms.
+import error
 import json { Json }
 import server/http { Anyone, Created, NoLimit, Request, Response }
 import server/rules
@@ -8,6 +9,7 @@ import ./histogram { Count, Histogram, are_rising }
 import ./inputs { invalid }
 import ./numbers { Millis }
 import ./names { Name }
+import ./retries
 import ./state { database }
 
 pub fn add_routes(edit router: http.Router<()>) { router.write("POST /histograms", post) }
@@ -23,10 +25,25 @@ fn post(_: Anyone<NoLimit>, request: Request, posted: Posted) -> Response {
   if minute.start != posted.minute { fail invalid("minute", "must be the start of a minute") }
 
   added = posted.histogram()
-  database.write(request, rules.no_caller(), (state, _) => {
+  database.write(request, rules.no_caller(), (state, tx) => {
+    if request.header("idempotency-key") is some(key)
+        and not retries.admit(edit state.keyed_posts, retries.fingerprint(key, posted), tx.now) {
+      fail unsure()
+    }
+
     state.record(posted.server, minute, added)
     Created(Receipt { requests: added.total }).respond()
   })
+}
+
+// This is what the library says of an exact copy from another address.
+fn unsure() -> error.Error {
+  error.new_with_cause(
+    409,
+    "this request was already made with this key, though perhaps by someone else. Check what was done before you send it with a new key",
+    :key_conflict,
+    code: "unsure",
+  )
 }
 
 fn Posted.histogram(self) -> Histogram {

@@ -1,9 +1,10 @@
 // Retries under an idempotency key.
 import tasks
 import server/scenarios {
-  Reply, anonymous, becomes_true, day, kill, power_loss, read_file_bytes, remove_file, send_sigterm,
-  start, wait, write_file,
+  Reply, anonymous, becomes_true, day, kill, move_clock, power_loss, read_file_bytes, remove_file,
+  send_sigterm, start, wait, write_file,
 }
+import ./main
 import ./scenes { eight, get, histogram_json, send_from, with_proxied_server, with_server }
 
 with scenarios
@@ -203,6 +204,22 @@ test "a retry adds nothing after the library's file of repeats is damaged" {
     expect_counted(7)
 
     // Nothing else is turned away on that account.
+    expect_accepted(post_under_key(eight, "[4,3]"))
+    expect_counted(14)
+  })
+}
+
+// The last build without `keyed_posts` saved these at 15:44 on 2027-01-08. It had been sent what
+// `post_under_key(eight)` sends, from a real address and not a scene's.
+const old_files = embed "before_retries/"
+
+test "a key that an older build saved still stops an exact copy" {
+  scenarios.run(main.main, autostart: false, () => {
+    for (name, contents) in old_files { write_file("data/{name}", contents) }
+    move_clock(-51 * day)
+    start([])
+    expect_unsure(post_under_key(eight))
+    expect_counted(7)
     expect_accepted(post_under_key(eight, "[4,3]"))
     expect_counted(14)
   })

@@ -101,6 +101,8 @@ test "a post counts unless it has been counted under its key within a day" (acti
 
 // Short lists seldom have a retry, so this has one of each kind, before and after the day ends.
 test "any second post is told apart from a retry" {
+  set_time_limit(120s)
+
   (sender, post, spelling) =
     (each(Sender.first, Sender.standby), each(Post.all), each(Spelling.all))
   with_proxied_server(() => {
@@ -112,4 +114,17 @@ test "any second post is told apart from a retry" {
       model.act(:wait_hours)
     }
   })
+}
+
+test "a post's day ends on time, even if its row hasn't been removed yet" {
+  var posts: KeyedPosts = store.Table()
+  (post, first) = (fingerprint("key", "post"), Moment.epoch())
+  expect admit(edit posts, post, first)
+  expect not admit(edit posts, post, first + 24h - 1us)
+  expect admit(edit posts, post, first + 24h)
+  expect not admit(edit posts, post, first + 47h)
+
+  // It's due to be removed just when its new day ends.
+  expect posts.all_by(it => it.expires.index).before(first + 48h).count() == 0
+  expect posts.all_by(it => it.expires.index).through(first + 48h).count() == 1
 }

@@ -9,6 +9,7 @@ import ./evidence { MinRequests, Percent }
 import ./histogram { Count, Edge, Histogram, is_merge_of }
 import ./minutes { DayMinutes, Minutes, Run, minute_of, minutes_per_day }
 import ./names { Group, Pattern, is_in_group }
+import ./retries { KeyedPosts }
 
 // A server, the name of a grain, and the start of a slot of that grain.
 pub type SlotKey = (Text, Text, Moment)
@@ -47,6 +48,7 @@ pub type State {
   pub readonly reported: store.Table<Text, Count> = store.Table(),
   pub targets: store.Table<Text, Target> = store.Table(),  // by name
   pub roster: store.Table<Text, Duty> = store.Table(),     // by server
+  pub keyed_posts: KeyedPosts = store.Table(),
 }
 
 pub State is store.Tables
@@ -55,7 +57,7 @@ pub const database = saved_state.Database<State>.new()
 
 pub State is saved_state.Stored {
   fn rules(before: State, after: State, edit tx: Tx) {
-    State { histograms, folded_minutes: _, reported, targets: _, roster: _ } = after
+    State { histograms, folded_minutes: _, reported, targets: _, roster: _, keyed_posts: _ } = after
 
     adds_up = histograms.total_change(before.histograms, histogram => histogram.total)
       == reported.total_change(before.reported, count => count)

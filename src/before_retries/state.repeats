@@ -1,0 +1,1 @@
+¥ætÜ::Öü—Œä;þ9D—÷¶pz%D† 7÷ŒµyÁÎ×–«È
