@@ -108,6 +108,7 @@ src/honesty.stet, src/history.stet, src/hidden.stet and src/recut.stet state the
 - Which values of `min_requests` are refused, that it outlasts a crash, and that it changes only verdicts and advice, in src/quiet.tests.
 - That data from before the roster or `min_requests` opens, on files that the older builds saved, in src/gaps.tests and src/quiet.tests.
 - The largest inputs, in test/largest.py and test/silence.py. That also times years of silence against a minute of it.
+- That a question gets its answer however much of its 30 s it takes, and that posts don't wait for it, in test/long_questions.py and slow/quarter_second.py.
 - That targets on one group share the cost of reading it, and that a merge costs about the same wherever its new buckets go, in test/cost.py.
 
 ## Speed

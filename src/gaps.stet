@@ -1,13 +1,14 @@
 // The route that lists when servers were silent.
 import error
 import json { Json }
-import server/http { Anyone, Request }
+import server/http { Anyone, Request, Response }
 import server/verbs { Verbs }
 import ./inputs
 import ./minutes { start_of }
 import ./names { Group }
+import ./questions
 import ./silence { silent_minutes }
-import ./state { database, servers_in }
+import ./state { servers_in }
 
 pub fn add_routes(edit router: http.Router<()>) { router.read("GET /gaps", list) }
 
@@ -17,10 +18,10 @@ data GapsQuery is http.Query { from: Moment, to: Moment, server: Group }
 data Gap { server: Text, from: Moment, to: Moment }
 data Gaps is Json { silent_minutes: Int = 0, gaps: List<Gap> = [] }
 
-fn list(_: Anyone, request: Request, query: GapsQuery) -> Gaps {
+fn list(_: Anyone, request: Request, query: GapsQuery) -> Response {
   period = inputs.period(query.from, query.to)
   now = Clock.now()
-  database.read(request, state => {
+  questions.answer(request, state => {
     var found = Gaps {}
     for server in servers_in(state.roster, query.server) {
       for run in silent_minutes(state, server, period, now).runs {

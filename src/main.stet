@@ -13,6 +13,7 @@ import server/saved_state { Tx }
 import server/saved_state_disk
 import ./gaps
 import ./posting
+import ./questions
 import ./reports
 import ./retries { Fingerprint }
 import ./roster
@@ -25,8 +26,7 @@ fn add_routes(edit router: http.Router<()>) {
   targets.add_routes(edit router)
   roster.add_routes(edit router)
 
-  // A question about many servers or a long period may read millions of rows.
-  router.with(http.Options { slow: :cut }, group => {
+  router.with(questions.options, group => {
     gaps.add_routes(edit group)
     reports.add_routes(edit group)
     verdicts.add_routes(edit group)

@@ -1,6 +1,6 @@
 // The routes that combine histograms over a period and a group of servers.
 import json { Json, RawJson }
-import server/http { Anyone, Request }
+import server/http { Anyone, Request, Response }
 import server/verbs { Verbs }
 import ./calendar { Period }
 import ./evidence { Percent }
@@ -8,10 +8,11 @@ import ./histogram { Count, Histogram }
 import ./inputs
 import ./numbers
 import ./names { Group, Pattern }
+import ./questions
 import ./rows { is_sample_of }
 import ./sample { Sample }
 import ./silence { silence_by_window }
-import ./state { Row, State, Visited, database }
+import ./state { Row, State, Visited }
 
 pub fn add_routes(edit router: http.Router<()>) {
   router.read("GET /servers", list_servers)
@@ -22,8 +23,8 @@ pub fn add_routes(edit router: http.Router<()>) {
 data ServerView { name: Text, requests: Count }
 data Servers is Json { servers: List<ServerView> }
 
-fn list_servers(_: Anyone, request: Request) -> Servers {
-  database.read(request, state => Servers {
+fn list_servers(_: Anyone, request: Request) -> Response {
+  questions.answer(request, state => Servers {
     servers: state.reported.all().map(row => ServerView { name: row.key(), requests: row.value() }),
   })
 }
@@ -70,9 +71,9 @@ data HistogramView is Json {
   borderline_buckets: List<BucketView>,
 }
 
-fn show_histogram(_: Anyone, request: Request, query: HistogramQuery) -> HistogramView {
+fn show_histogram(_: Anyone, request: Request, query: HistogramQuery) -> Response {
   period = inputs.period(query.from, query.to)
-  database.read(request, state => {
+  questions.answer(request, state => {
     Findings { sample, servers, rows: _ } = gather(state, query.server, period)
     HistogramView {
       servers,
@@ -105,10 +106,10 @@ data Percentiles is Json {
   silent_minutes: Count,
 }
 
-fn show_percentiles(_: Anyone, request: Request, query: PercentilesQuery) -> Percentiles {
+fn show_percentiles(_: Anyone, request: Request, query: PercentilesQuery) -> Response {
   period = inputs.period(query.from, query.to)
   now = Clock.now()
-  database.read(request, state => {
+  questions.answer(request, state => {
     Findings { sample: posted, servers, rows: _ } = gather(state, query.server, period)
     silent = silence_by_window(state, query.server, [period], now)[0]
     sample = Sample { ..posted, hidden: silent.hidden }

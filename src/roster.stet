@@ -6,10 +6,11 @@ import server/rules
 import server/verbs { Verbs }
 import ./duty { Duty, PerMinute, Spans }
 import ./names { Name }
+import ./questions
 import ./state { database }
 
 pub fn add_routes(edit router: http.Router<()>) {
-  router.with(http.Options { slow: :cut }, group => group.read("GET /roster", list))
+  router.with(questions.options, group => group.read("GET /roster", list))
   router.write("PUT /roster/:name", set)
   router.write("DELETE /roster/:name", remove)
 }
@@ -24,11 +25,9 @@ fn view(name: Str, duty: Duty) -> EntryView {
 
 data Roster is Json { roster: List<EntryView> }
 
-// A full roster is 70 MB of JSON, so that's written inside the read, which may take its time.
 fn list(_: Anyone, request: Request) -> Response {
-  database.read(request, state => {
-    roster = state.roster.all().map(row => view(row.key(), row.value()))
-    http.json_of(200, Roster { roster })
+  questions.answer(request, state => Roster {
+    roster: state.roster.all().map(row => view(row.key(), row.value())),
   })
 }
 

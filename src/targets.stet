@@ -7,10 +7,11 @@ import server/verbs { Verbs }
 import ./evidence { MinRequests, Percent }
 import ./names { Group, Name }
 import ./numbers { Millis }
+import ./questions
 import ./state { Target, database }
 
 pub fn add_routes(edit router: http.Router<()>) {
-  router.read("GET /targets", list)
+  router.with(questions.options, group => group.read("GET /targets", list))
   router.write("PUT /targets/:name", set)
   router.write("DELETE /targets/:name", remove)
 }
@@ -37,8 +38,8 @@ fn view(name: Str, target: Target) -> TargetView {
 
 data Targets is Json { targets: List<TargetView> }
 
-fn list(_: Anyone, request: Request) -> Targets {
-  database.read(request, state => Targets {
+fn list(_: Anyone, request: Request) -> Response {
+  questions.answer(request, state => Targets {
     targets: state.targets.all().map(row => view(row.key(), row.value())),
   })
 }

@@ -1,7 +1,7 @@
 // The routes that judge the targets, and advise on those that can't be judged.
 import error
 import json { Json, RawJson }
-import server/http { Anyone, Request }
+import server/http { Anyone, Request, Response }
 import server/verbs { Verbs }
 import ./advice
 import ./calendar { Grain, Period, Windows }
@@ -9,9 +9,10 @@ import ./evidence { Evidence, Verdict, never_quiet }
 import ./histogram { Count }
 import ./inputs { invalid }
 import ./numbers
+import ./questions
 import ./reports { RequestCount }
 import ./review { Goal, GoalsByGroup }
-import ./state { State, Target, database }
+import ./state { State, Target }
 
 pub fn add_routes(edit router: http.Router<()>) {
   router.read("GET /verdicts", show_verdicts)
@@ -57,9 +58,9 @@ data VerdictView {
 
 data Verdicts is Json { verdicts: List<VerdictView> }
 
-fn show_verdicts(_: Anyone, request: Request, question: Question) -> Verdicts {
+fn show_verdicts(_: Anyone, request: Request, question: Question) -> Response {
   now = Clock.now()
-  database.read(request, state => {
+  questions.answer(request, state => {
     Scope { targets, windows } = question.scope(state)
     var verdicts = List<VerdictView>()
     for group, goals in targets {
@@ -105,9 +106,9 @@ data EdgeView {
 
 data AdviceView is Json { undecided: Int, edges: List<EdgeView> }
 
-fn show_advice(_: Anyone, request: Request, question: Question) -> AdviceView {
+fn show_advice(_: Anyone, request: Request, question: Question) -> Response {
   now = Clock.now()
-  database.read(request, state => {
+  questions.answer(request, state => {
     Scope { targets, windows } = question.scope(state)
     advised = advice.advise(state, targets, windows, now)
     edges = advised.suggestions.map(suggestion => EdgeView {

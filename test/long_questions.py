@@ -1,6 +1,6 @@
 #!/usr/bin/env python3
-# Asks the built server ever longer questions with large answers. A request may only use 250 ms of
-# CPU time outside its read of the store, so those that take about that long are the ones at risk.
+# Asks the built server ever longer questions with large answers. A request's usual limit on CPU
+# time is 250 ms, and those that take about that long are the ones that it would stop.
 import http.client
 import json
 import os
@@ -38,8 +38,7 @@ def post(server, n, edges, counts):
 
 
 # Each question is a tenth larger than the last, until one takes twice the limit.
-def sweep(question, largest):
-    size = 10
+def sweep(question, size, largest):
     while size <= largest and min(call("GET", question(size)) for _ in range(3)) < 0.5:
         size += size // 10
 
@@ -56,12 +55,12 @@ def check_advice():
         target = {"percentile": 50, "limit_ms": (5001 + n) / 100, "servers": ["s*"]}
         call("PUT", f"/targets/wide{n}", target, 201)
 
-    sweep(advice, 300)
+    sweep(advice, 30, 300)
 
 
 def check_verdicts():
     targets = "".join(f"&target=wide{n}" for n in range(60))
-    sweep(lambda minutes: f"/verdicts?{period(minutes)}&per=minute{targets}", 1666)
+    sweep(lambda minutes: f"/verdicts?{period(minutes)}&per=minute{targets}", 200, 1666)
 
 
 def check_posts_are_prompt():
