@@ -1,5 +1,5 @@
 // Which names a question's query may have.
-import server/scenarios { Reply }
+import server/scenarios { Reply, served_routes }
 import ./scenes { get, post, set_target, verdicts, with_server, yesterday }
 
 with scenarios
@@ -41,5 +41,58 @@ test "a name may be percent-encoded, and the lists still ignore their queries" {
     question = "/percentiles?{that_minute}&server=api-*"
     expect get("{question}&%70=90").body == get("{question}&p=90").body
     for path in ["/servers", "/targets", "/roster"] { expect get("{path}?x=1").status() == 200 }
+  })
+}
+
+// Each route that takes a query, a good one for it, and all the names that README.md gives it.
+table Route   | rest: Str              | takes: [Str] {
+  histogram   | "&server=*"            | ["from", "to", "server"]
+  percentiles | "&server=*&p=90"       | ["from", "to", "server", "p"]
+  gaps        | "&server=*"            | ["from", "to", "server"]
+  verdicts    | "&per=hour&target=api" | ["from", "to", "per", "target"]
+  advice      | "&per=hour&target=api" | ["from", "to", "per", "target"]
+}
+
+fn expect_only_known_names(route: Route, name: Str, value: Str) {
+  good = "{that_minute}{route.rest}"
+  expect get("/{route.name}?{good}").status() == 200
+  if route.takes.has(name) { return }
+  added = "{name.percent_encode()}={value.percent_encode()}"
+  for query in ["{added}&{good}", "{good}&{added}"] {
+    expect_refused(get("/{route.name}?{query}"), name)
+  }
+}
+
+type Word = Text where 1 <= it.size <= 100
+
+test "no question takes any other name" (route: Route, name: Word, value: Word?) {
+  with_api(() => expect_only_known_names(route, name, value else ""))
+}
+
+test "no question takes another's names, or one that's nearly its own" {
+  with_api(() => {
+    for route in Route.all {
+      for name in ["from", "to", "server", "p", "per", "target"] {
+        for near in ["{name}", name.upper_ascii(), "{name}s", "{name}[]", " {name}", "{name}.0"] {
+          expect_only_known_names(route, near, "")
+        }
+      }
+
+      // An empty part has no name, and a part needs no = to have one.
+      good = "/{route.name}?{that_minute}{route.rest}"
+      expect get("{good}&&").status() == 200
+      expect_refused(get("{good}&x"), "x")
+      for odd in ["=1", "%ff=1", "%zz", "x".repeat(50_000)] {
+        expect get("{good}&{odd}").status() == 400
+      }
+    }
+  })
+}
+
+test "those are all of the routes that answer questions" {
+  with_server(() => {
+    others = ["/healthz", "/roster", "/servers", "/targets"]
+    reads = served_routes().filter(it => it.0 == "GET").map(it => it.1)
+    expect reads.sorted() == (Route.all.map(it => "/{it.name}") + others.map(it => "{it}")).sorted()
   })
 }
