@@ -30,7 +30,7 @@ None.
 - From another address, the same post under that key gets 409 `unsure` and adds nothing, but a different post counts. So does any post without a key. A post that's refused doesn't use up its key.
 - Times are read to the microsecond, and finer digits are dropped.
 - A group has up to 1,000 names or patterns, of 20,000 bytes in all. One that matches no server adds nothing, and a server that's matched twice counts once.
-- A query's unknown fields are ignored, so `server` doesn't narrow a verdict or advice.
+- `/histogram`, `/percentiles`, `/gaps`, `/verdicts` and `/advice` refuse a query name that they don't take, even with an empty value. That gets 400, with the decoded name as `field`. If there are several mistakes, any one may be reported. The other routes ignore their queries.
 - In a minute that has no post and isn't silent, a server is taken to have had no requests.
 - There may be 1,000 targets. A question may have 100 percentiles, make 100,000 verdicts, or list 100,000 gaps, and past that it gets 400.
 - A verdict uses the target as it is now, even for a period before it was set. Asking for a target that doesn't exist gets 404. Targets are listed in the order of their names.

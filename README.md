@@ -39,7 +39,7 @@ So a target of 300 ms is `undecided`, and an edge there would have settled it:
 | `PUT /roster/NAME`, `DELETE /roster/NAME`, `GET /roster` | Sets, removes and lists the servers that should be posting. Removing one keeps its posts |
 | `GET /gaps?from&to&server` | Gives the number of `silent_minutes`, and each gap's `server`, `from` and `to` |
 
-A period includes `from` and not `to`, which are RFC 3339 times. `server`, `p` and `target` may be repeated. A `server` is a name, or the start of one followed by `*`. Errors are JSON, with `error`, `message` and sometimes `field`.
+A period includes `from` and not `to`, which are RFC 3339 times. `server`, `p` and `target` may be repeated. A `server` is a name, or the start of one followed by `*`. A question with a name that its route doesn't take gets 400. Errors are JSON, with `error`, `message` and sometimes `field`.
 
 **Retries.** For a day, the same post under the same key adds nothing, whoever sends it and however its JSON is written. An exact copy from the same address gets 201 again, and any other retry gets 409.
 
@@ -99,6 +99,7 @@ src/honesty.stet, src/history.stet, src/hidden.stet and src/recut.stet state the
 
 ## What's only tested
 - The routes, with their JSON, the servers that they name, the list and total of `/gaps`, and the counting and ranking of advice. src/model.tests works out each answer about a period from a plain list of true requests, for several groups, percentiles, targets, windows and rosters, through folds and power losses.
+- That a question with an unknown name is refused, in src/queries.tests.
 - That folds happen when they're due.
 - That no closer bounds or firmer verdict would follow from the buckets, and that an edge which `may_settle` a verdict really could. These are compared with every placement of a few requests, including hidden ones, under each small `min_requests`.
 - Taking the advice on the real server, on both sides of the limit on buckets, in src/advice.tests.

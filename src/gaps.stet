@@ -19,6 +19,7 @@ data Gap { server: Text, from: Moment, to: Moment }
 data Gaps is Json { silent_minutes: Int = 0, gaps: List<Gap> = [] }
 
 fn list(_: Anyone, request: Request, query: GapsQuery) -> Response {
+  inputs.refuse_unknown_names(request, query)
   period = inputs.period(query.from, query.to)
   now = Clock.now()
   questions.answer(request, state => {

@@ -7,7 +7,8 @@ with scenarios
 
 fn during(from: Str, to: Str) -> Text { "from={yesterday(from)}&to={yesterday(to)}&server=web-*" }
 
-const ten_minutes = during("10:00", "10:10")
+const that_period = "from={yesterday("10:00")}&to={yesterday("10:10")}"
+const ten_minutes = "{that_period}&server=web-*"
 const whole_day = "from=2027-02-28T00:00:00Z&to=2027-03-01T00:00:00Z&server=web-*"
 const cut_minutes = "from=2027-02-28T10:05:30Z&to=2027-02-28T10:06:30Z&server=web-*"
 
@@ -97,7 +98,8 @@ test "folds and restarts leave a gap as it was, and a late post of zeros divides
   })
 }
 
-const db_in_2001 = "from=2001-01-01T00:00:00Z&to=2002-01-01T00:00:00Z&server=db"
+const year_2001 = "from=2001-01-01T00:00:00Z&to=2002-01-01T00:00:00Z"
+const db_in_2001 = "{year_2001}&server=db"
 
 fn set_db() {
   expect set_entry("db", 10, [`{"from":"2000-01-01T00:00:00Z"}`]).status() == 201
@@ -136,28 +138,28 @@ test "percentiles allow for what silence may hide, and the histogram shows only 
 
 test "a verdict stands only if the hidden requests are too few to change it" {
   with_silent_server(() => {
-    expect get("/verdicts?{ten_minutes}&target=web").json_at("verdicts.0")
+    expect get("/verdicts?{that_period}&target=web").json_at("verdicts.0")
       == `{"target":"web","from":"2027-02-28T10:00:00.000Z","to":"2027-02-28T10:10:00.000Z",`
         + `"verdict":"undecided","requests":{"at_least":1050,"at_most":1150},`
         + `"within_limit":{"at_least":1050,"at_most":1150},"silent_minutes":5}`
 
-    tight = get("/verdicts?{ten_minutes}&target=tight")
+    tight = get("/verdicts?{that_period}&target=tight")
     expect tight.text_at("verdicts.0.verdict") == "missed"
     expect tight.json_at("verdicts.0.within_limit") == `{"at_least":940,"at_most":1040}`
 
-    by_minute = get("/verdicts?{ten_minutes}&target=web&per=minute")
+    by_minute = get("/verdicts?{that_period}&target=web&per=minute")
     for n in 0..10 {
       expect by_minute.text_at("verdicts.{n}.verdict") == if n < 5 { "met" } else { "undecided" }
       expect by_minute.int_at("verdicts.{n}.silent_minutes") == if n < 5 { 0 } else { 1 }
     }
 
-    expect set_web_2(11) == 200 and verdicts("{ten_minutes}&target=web") == "met"
-    expect set_web_2(12) == 200 and verdicts("{ten_minutes}&target=web") == "undecided"
+    expect set_web_2(11) == 200 and verdicts("{that_period}&target=web") == "met"
+    expect set_web_2(12) == 200 and verdicts("{that_period}&target=web") == "undecided"
   })
 }
 
 test "advice never promises to settle a window with silence" {
-  path = "/advice?{ten_minutes}&target=mid"
+  path = "/advice?{that_period}&target=mid"
   names = `"targets":["mid"],"servers":["web-1","web-2"]}]}`
   with_silent_server(() => {
     expect get(path).body
@@ -178,8 +180,8 @@ test "a year of silence alone names no server, and decides nothing" {
         + `"silent_minutes":525600}`
 
     _ = set_target("db", "50", "100", `["db"]`)
-    expect verdicts("{db_in_2001}&target=db") == "undecided"
-    expect get("/advice?{db_in_2001}&target=db").body == `{"undecided":1,"edges":[]}`
+    expect verdicts("{year_2001}&target=db") == "undecided"
+    expect get("/advice?{year_2001}&target=db").body == `{"undecided":1,"edges":[]}`
   })
 }
 

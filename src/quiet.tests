@@ -154,11 +154,12 @@ test "a window that may have been quiet isn't missed, and no edge is sure to set
 }
 
 test "min_requests changes no count, percentile, histogram or gap" {
-  query = "{that_hour}&server=*&p=50&p=90"
-  paths = ["/servers", "/percentiles?{query}", "/histogram?{query}", "/gaps?{query}"]
+  query = "{that_hour}&server=*"
+  paths = ["/servers", "/percentiles?{query}&p=50&p=90", "/histogram?{query}", "/gaps?{query}"]
   with_quiet_server(() => {
     _ = set_entry("api-1", 5, [span("10:00", "10:08")])
     _ = set_api(none)
+    expect paths.all(path => get(path).status() == 200)
     before = paths.map(path => get(path).body)
     _ = set_api(each("10", "1000000000"))
     expect paths.map(path => get(path).body) == before

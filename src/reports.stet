@@ -72,6 +72,7 @@ data HistogramView is Json {
 }
 
 fn show_histogram(_: Anyone, request: Request, query: HistogramQuery) -> Response {
+  inputs.refuse_unknown_names(request, query)
   period = inputs.period(query.from, query.to)
   questions.answer(request, state => {
     Findings { sample, servers, rows: _ } = gather(state, query.server, period)
@@ -107,6 +108,7 @@ data Percentiles is Json {
 }
 
 fn show_percentiles(_: Anyone, request: Request, query: PercentilesQuery) -> Response {
+  inputs.refuse_unknown_names(request, query)
   period = inputs.period(query.from, query.to)
   now = Clock.now()
   questions.answer(request, state => {

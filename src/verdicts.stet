@@ -59,6 +59,7 @@ data VerdictView {
 data Verdicts is Json { verdicts: List<VerdictView> }
 
 fn show_verdicts(_: Anyone, request: Request, question: Question) -> Response {
+  inputs.refuse_unknown_names(request, question)
   now = Clock.now()
   questions.answer(request, state => {
     Scope { targets, windows } = question.scope(state)
@@ -107,6 +108,7 @@ data EdgeView {
 data AdviceView is Json { undecided: Int, edges: List<EdgeView> }
 
 fn show_advice(_: Anyone, request: Request, question: Question) -> Response {
+  inputs.refuse_unknown_names(request, question)
   now = Clock.now()
   questions.answer(request, state => {
     Scope { targets, windows } = question.scope(state)

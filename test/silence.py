@@ -59,11 +59,10 @@ def check_years_of_silence():
     assert [it["silent_minutes"] for it in verdicts] == [10_000] * 100_000
 
     # Taking turns, and the best time of each, leaves out what else the machine is doing.
-    for route in ["gaps", "percentiles", "verdicts", "advice"]:
-        path = f"/{route}?server=*&p=50&"
+    for path in ["/gaps?server=*&", "/percentiles?server=*&p=50&", "/verdicts?", "/advice?"]:
         times = [(seconds_for(path + period(YEARS)), seconds_for(path + period(1))) for _ in range(7)]
         ratio = min(it[0] for it in times) / min(it[1] for it in times)
-        assert ratio < 4, f"/{route} took {ratio:.0f} times as long for years as for a minute"
+        assert ratio < 4, f"{path} took {ratio:.0f} times as long for years as for a minute"
 
 
 def check_most_gaps():
