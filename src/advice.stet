@@ -17,6 +17,8 @@ pub data Suggestion {
 pub data Advice { undecided: Int, suggestions: List<Suggestion> }
 
 pub fn advise(state: State, targets: GoalsByGroup, windows: Windows, now: Moment) -> Advice {
+  claim State.scan.calls.size <= 2  // however many groups there are
+
   var undecided = 0, by_edge = Map<Edge, Suggestion>()
   for group, goals in targets {
     var helped = List<Goal>(), effects = List<List<EdgeEffect>>()

@@ -61,21 +61,25 @@ data Verdicts is Json { verdicts: List<VerdictView> }
 fn show_verdicts(_: Anyone, request: Request, question: Question) -> Response {
   inputs.refuse_unknown_names(request, question)
   now = Clock.now()
-  questions.answer(request, state => {
-    Scope { targets, windows } = question.scope(state)
-    var verdicts = List<VerdictView>()
-    for group, goals in targets {
-      found = review.evidence_by_window(state, group, goals, windows, now)
-      for at, by_window in found.by_goal {
-        for n, evidence in by_window {
-          verdicts.push(verdict_view(goals[at], windows[n], evidence, found.silences[n].minutes))
-        }
+  questions.answer(request, state => judge(state, question.scope(state), now))
+}
+
+fn judge(state: State, scope: Scope, now: Moment) -> Verdicts {
+  claim State.scan.calls.size <= 1  // however many groups there are
+
+  Scope { targets, windows } = scope
+  var verdicts = List<VerdictView>()
+  for group, goals in targets {
+    found = review.evidence_by_window(state, group, goals, windows, now)
+    for at, by_window in found.by_goal {
+      for n, evidence in by_window {
+        verdicts.push(verdict_view(goals[at], windows[n], evidence, found.silences[n].minutes))
       }
     }
+  }
 
-    verdicts.sort_by(it => it.target[..])  // Each target's windows stay in order.
-    Verdicts { verdicts }
-  })
+  verdicts.sort_by(it => it.target[..])  // Each target's windows stay in order.
+  Verdicts { verdicts }
 }
 
 fn verdict_view(

@@ -7,10 +7,12 @@ import os
 import subprocess
 import time
 from concurrent.futures import ThreadPoolExecutor
-from datetime import datetime, timedelta
+from datetime import datetime, timedelta, timezone
 
-START = datetime(2200, 1, 1)  # Its minutes aren't folded.
-PERIOD = "from=2200-01-01T00:00:00Z&to=2200-01-02T00:00:00Z"
+# These minutes have ended, so they can be silent, and they aren't due to be folded.
+START = datetime.now(timezone.utc).replace(second=0, microsecond=0, tzinfo=None) - timedelta(days=1)
+END = START + timedelta(minutes=400)
+PERIOD = f"from={START.isoformat()}Z&to={END.isoformat()}Z"
 TARGETS = 30
 
 
@@ -50,17 +52,28 @@ def seconds_for(path):
     return time.perf_counter() - start
 
 
+# Ways for the groups to differ, when they're all within NAME-*.
+SHAPES = {
+    "a name of their own": lambda name, n: [f"{name}-*", f"db{n}"],
+    "repeated patterns": lambda name, n: [f"{name}-*"] * (n + 1),
+    "nested patterns": lambda name, n: [f"{name}-{n}*", f"{name}-"[: 1 + n % 4] + "*"],
+    "no pattern that all have": lambda name, n: [f"{name}-{k}*" for k in range(10) if k != n % 10],
+    "listed servers": lambda name, n: [f"{name}-{k}" for k in range(32) if k != n],
+}
+
+
 def expect_shared_cost(name):
     same = set_targets("same", lambda _: [f"{name}-*"])
-    overlapping = set_targets("other", lambda n: [f"{name}-*", f"db{n}"])
-    assert call("GET", f"/advice?{overlapping}")["undecided"] == TARGETS
+    for shape, group_of in SHAPES.items():
+        overlapping = set_targets("other", lambda n: group_of(name, n))
+        assert call("GET", f"/advice?{overlapping}")["undecided"] == TARGETS
 
-    # Taking turns, and the best time of each, leaves out what else the machine is doing.
-    for route in ["verdicts", "advice"]:
-        paths = [f"/{route}?{overlapping}", f"/{route}?{same}"]
-        times = [[seconds_for(path) for path in paths] for _ in range(7)]
-        ratio = min(it[0] for it in times) / min(it[1] for it in times)
-        assert ratio < 3, f"/{route} on {name} took {ratio:.0f} times as long"
+        # Taking turns, and the best time of each, leaves out what else the machine is doing.
+        for route in ["verdicts", "advice"]:
+            paths = [f"/{route}?{overlapping}", f"/{route}?{same}"]
+            times = [[seconds_for(path) for path in paths] for _ in range(7)]
+            ratio = min(it[0] for it in times) / min(it[1] for it in times)
+            assert ratio < 3, f"/{route} on {name} with {shape} took {ratio:.0f} times as long"
 
 
 server = subprocess.Popen([os.environ["PROGRAM"]], stdout=subprocess.PIPE)
@@ -69,8 +82,14 @@ try:
     post_each([f"web-{n}" for n in range(32)], [START + timedelta(minutes=n) for n in range(400)])
     expect_shared_cost("web")
 
-    # Nearly all of these last posted long before the period.
-    post_each([f"api-{n}" for n in range(3000)], [START - timedelta(days=210)])
+    # Looking for silence reads each server's minutes too.
+    for n in range(32):
+        call("PUT", f"/roster/web-{n}", {"max_per_minute": 1, "spans": [{"from": START.isoformat() + "Z"}]})
+
+    expect_shared_cost("web")
+
+    # Nearly all of these last posted before the period.
+    post_each([f"api-{n}" for n in range(3000)], [START - timedelta(hours=1)])
     post_each([f"api-{n}" for n in range(10)], [START])
     expect_shared_cost("api")
 finally:
