@@ -13,6 +13,7 @@ None.
 7. Which minutes are silent never depends on the order of posts, folds, restarts and setting the roster. The one exception is what was folded before there was a roster, which README.md explains.
 8. With no silent minute, the roster changes no answer.
 9. A target's `min_requests` changes only verdicts and advice, and never a count, percentile, histogram or gap.
+10. A target's verdicts never depend on which other targets there are.
 
 ## Other rules
 - A percentile is the nearest rank: the shortest duration that at least that share of the requests didn't exceed.

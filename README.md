@@ -81,6 +81,7 @@ src/honesty.stet, src/history.stet, src/hidden.stet and src/recut.stet state the
 
 **Answering**
 - A question finds each of its group's histograms that overlaps its period or window, once, and no others. One is borderline just if the period cuts through its minute, hour or day.
+- That's so for each target, whichever others are judged with it. Verdicts scan the histograms just once, and advice twice, however many groups there are.
 - `per` cuts a period into one window for each minute, hour or day that it overlaps, with no gaps.
 - Suppose that every unposted request was in a silent minute, and no such minute had more than its `max_per_minute`. Then these are true of all the requests that the group really served in the period:
   - The percentile is within its bounds, and the count is within the range that comes with them.
@@ -110,10 +111,11 @@ src/honesty.stet, src/history.stet, src/hidden.stet and src/recut.stet state the
 - That data from before the roster or `min_requests` opens, on files that the older builds saved, in src/gaps.tests and src/quiet.tests.
 - The largest inputs, in test/largest.py and test/silence.py. That also times years of silence against a minute of it.
 - That a question gets its answer however much of its 30 s it takes, and that posts don't wait for it, in test/long_questions.py and slow/quarter_second.py.
+- That targets get the same verdicts and advice together as alone, in src/overlap.tests, and that overlapping groups cost about as much as identical ones, in test/overlap.py and slow/overlap.py.
 - That targets on one group share the cost of reading it, and that a merge costs about the same wherever its new buckets go, in test/cost.py.
 
 ## Speed
-On four cores, it took 19,000 posts a second. A question gets 504 if it takes over 30 s, and these were about one day that hadn't been folded:
+On four cores, it took 19,000 posts a second. A question gets 503 or 504 if it takes over 30 s. It may get 503 sooner if the server is overloaded or is tidying its files, and can then be asked again. These were about one day that hadn't been folded:
 
 | Servers | Question | Time |
 |-|-|-|
@@ -124,4 +126,4 @@ On four cores, it took 19,000 posts a second. A question gets 504 if it takes ov
 
 Having those 500 servers on the roster adds about 0.7 s, which is what `/gaps` takes. With 10,000 on it that have never posted, a question takes 0.1 s, whether it's about a minute or 24 years.
 
-Targets share a reading of the histograms and the roster only if their lists of `servers` are the same.
+All of a question's targets share one reading of the histograms and the roster, however their groups overlap. So 60 targets that each add a server of their own to the same 300 take about as long as 60 on just those. Each server that has ever posted under a group's patterns still costs a little, and 100,000 retired ones add about a second.

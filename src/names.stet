@@ -13,12 +13,14 @@ pub type Group = List<Pattern>
     "must have 1 to 1000 names or patterns, of up to 20000 bytes in all"
 
 pub spec fn is_in_group(server: Str, group: [Pattern]) -> Bool {
-  any pattern in group {
-    if pattern.strip_suffix("*") is some(prefix) {
-      server.starts_with(prefix)
-    } else {
-      server == pattern
-    }
+  any pattern in group { is_match(server, pattern) }
+}
+
+pub spec fn is_match(server: Str, pattern: Str) -> Bool {
+  if pattern.strip_suffix("*") is some(prefix) {
+    server.starts_with(prefix)
+  } else {
+    server == pattern
   }
 }
 

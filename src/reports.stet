@@ -4,6 +4,7 @@ import server/http { Anyone, Request, Response }
 import server/verbs { Verbs }
 import ./calendar { Period }
 import ./evidence { Percent }
+import ./groups { Groups }
 import ./histogram { Count, Histogram }
 import ./inputs
 import ./numbers
@@ -113,7 +114,7 @@ fn show_percentiles(_: Anyone, request: Request, query: PercentilesQuery) -> Res
   now = Clock.now()
   questions.answer(request, state => {
     Findings { sample: posted, servers, rows: _ } = gather(state, query.server, period)
-    silent = silence_by_window(state, query.server, [period], now)[0]
+    silent = silence_by_window(state, Groups([query.server]), [period], now)[0][0]
     sample = Sample { ..posted, hidden: silent.hidden }
     percentiles = query.p.filter_map(percent => bounds_view(sample, percent))
     Percentiles {

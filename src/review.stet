@@ -1,61 +1,127 @@
-// Gathers the evidence on a group's targets, for each of a run of windows of time.
+// Gathers the evidence on several groups' targets, for each of a run of windows of time.
 part proofs/review
 
 import ./calendar { Period, Slot, Windows, overlapped, whole }
 import ./evidence { Evidence, MinRequests, Percent }
+import ./groups { Groups, Member }
 import ./histogram { Edge, Histogram }
-import ./names { Group, Pattern }
+import ./names { Pattern, is_in_group }
 import ./rows { evidence_gains_row, is_evidence_of, overlapping }
-import ./silence { Silence, is_silence_of, silence_by_window }
+import ./silence { Silence, are_silences_of, silence_by_window }
 import ./state { Row, State, Visited }
 
 // A target apart from its group, which it may share with others.
 pub data Goal { name: Text, percentile: Percent, limit: Edge, min_requests: MinRequests }
-pub type GoalsByGroup = Map<Group, List<Goal>>
 
-// Each goal's evidence for each window, each window's silence, and for proofs, the rows that any
-// window overlaps.
-pub data Review { by_goal: List<List<Evidence>>, silences: List<Silence>, rows: Visited }
+// Each group's goals are at its position.
+pub data Targets { groups: Groups, goals: List<List<Goal>> } where goals.size == groups.all.size
 
-// Reading the rows is most of the work, so it's done once for all of a group's goals.
+// For one group, each goal's evidence for each window, and each window's silence.
+pub data Review { by_goal: List<List<Evidence>>, silences: List<Silence> }
+
+// Each group's review, and for proofs, all of their rows that any window overlaps.
+pub data Reviews { by_group: List<Review>, rows: Visited }
+
+// Reading the rows is most of the work, so it's done once for all of the groups and their goals.
 pub fn evidence_by_window(
   state: State,
-  group: [Pattern],
-  goals: [Goal],
+  targets: Targets,
   windows: Windows,
   now: Moment,
-) -> Review {
+) -> Reviews {
+  claim are_reviews_by_group(result.by_group, result.rows, windows, targets)
   claim if state.keeps_key_order() {
-    every window in windows { state.finds(overlapping(result.rows, window), group, window) }
-  }
-
-  claim are_reviews_of(result.by_goal, result.rows, windows, goals)
-  claim result.silences.size == windows.size and allow_for(result.by_goal, result.silences)
-  claim if state.keeps_key_order() {
-    every at, window in windows {
-      is_silence_of(result.silences[at], state, group, window, now)
+    every group in targets.groups.all {
+      every window in windows {
+        state.finds(overlapping(in_group(result.rows, group), window), group, window)
+      }
     }
   }
 
-  silences = silence_by_window(state, group, windows, now)
-  var by_goal = List.filled(goals.size, silences.map(it => Evidence { hidden: it.hidden }))
+  claim result.by_group.size == targets.groups.all.size
+    and if state.keeps_key_order() {
+      every at, group in targets.groups.all {
+        are_silences_of(result.by_group[at].silences, state, group, windows, now)
+      }
+    }
+
+  silences = silence_by_window(state, targets.groups, windows, now)
+  var by_group = new_reviews(targets, silences, windows)
+  var member = Member(targets.groups)
   spec var seen: [Row] = []
-  prove are_reviews_of(by_goal, seen, windows, goals)  // This stays true after each row.
-  prove allow_for(by_goal, silences)                   // So does this.
-  period = whole(windows)
-  visited = state.scan(group, period, (server, slot, histogram) => {
-    spec before = by_goal
-    add_to_each(edit by_goal, goals, windows, slot, histogram)
+  prove are_reviews_by_group(by_group, seen, windows, targets)  // This stays true after each row.
+  prove have_silences(by_group, silences)                       // So does this.
+  (patterns, period) = (targets.groups.patterns(), whole(windows))
+  visited = state.scan(patterns, period, (server, slot, histogram) => {
+    member.turn_to(server)
+    spec before = by_group
+    add_to_groups(edit by_group, member.positions, targets.goals, windows, slot, histogram)
 
     spec row = Row { server, slot, histogram }
-    proof reviews_gain_row(by_goal, before, seen, row, windows, goals)
-    proof silences_stay(by_goal, before, silences, row, windows, goals)
+    proof groups_gain_row(by_group, before, member.positions, seen, row, windows, targets, silences)
     spec seen = seen + [row]
   })
 
   prove seen == visited
-  proof finds_each_window(state, visited, group, period, windows)
-  Review { by_goal, silences, rows: visited }
+  prove every group in targets.groups.all {
+    if state.keeps_key_order() {
+      every window in windows {
+        state.finds(overlapping(in_group(visited, group), window), group, window)
+      }
+    }
+  } by {
+    finds_each_group(state, visited, patterns, group, period)
+    finds_each_window(state, in_group(visited, group), group, period, windows)
+  }
+
+  Reviews { by_group, rows: visited }
+}
+
+fn new_reviews(targets: Targets, silences: [List<Silence>], windows: Windows) -> List<Review> {
+  proved require silences.size == targets.goals.size
+    and every each in silences { each.size == windows.size }
+  claim are_reviews_by_group(result, [], windows, targets) and have_silences(result, silences)
+
+  var by_group = List<Review>()
+  for at, goals in targets.goals {
+    invariant by_group.size == at and every done, review in by_group {
+      review.silences == silences[done] and review.is_of([], windows, targets.goals[done])
+    }
+
+    by_window = List.filled_by(windows.size, n => Evidence { hidden: silences[at][n].hidden })
+    review = Review { by_goal: List.filled(goals.size, by_window), silences: silences[at] }
+    prove are_reviews_of(review.by_goal, [], windows, goals)
+    prove allow_for(review.by_goal, review.silences)
+    by_group.push(review)
+  }
+
+  by_group
+}
+
+pub spec fn in_group(rows: [Row], group: [Pattern]) -> [Row] {
+  rows.filter(row => is_in_group(row.server, group))
+}
+
+// Whether each group's review is of just its own servers' rows, whatever the other groups are.
+pub spec fn are_reviews_by_group(
+  by_group: [Review],
+  rows: [Row],
+  windows: [Period],
+  targets: Targets,
+) -> Bool {
+  opaque
+  by_group.size == targets.goals.size
+    and by_group.size == targets.groups.all.size
+    and every at, group in targets.groups.all {
+      by_group[at].is_of(in_group(rows, group), windows, targets.goals[at])
+    }
+}
+
+pub spec fn Review.is_of(self, rows: [Row], windows: [Period], goals: [Goal]) -> Bool {
+  opaque
+  are_reviews_of(@by_goal, rows, windows, goals)
+    and @silences.size == windows.size
+    and allow_for(@by_goal, @silences)
 }
 
 pub spec fn allow_for(by_goal: [List<Evidence>], silences: [Silence]) -> Bool {
@@ -86,6 +152,27 @@ pub spec fn is_review_of(
   opaque
   by_window.size == windows.size and every at, window in windows {
     is_evidence_of(by_window[at], overlapping(rows, window), window, limit)
+  }
+}
+
+fn add_to_groups(
+  edit by_group: List<Review>,
+  positions: [Int],
+  goals: [List<Goal>],
+  windows: Windows,
+  slot: Slot,
+  histogram: Histogram,
+) {
+  claim if positions.all_distinct(at => at) {
+    groups_gained(by_group, old by_group, positions, goals, windows, slot, histogram)
+  }
+
+  for done, at in positions {
+    invariant if positions.all_distinct(each => each) {
+      groups_gained(by_group, old by_group, positions[..done], goals, windows, slot, histogram)
+    }
+
+    add_to_each(edit by_group[at].by_goal, goals[at], windows, slot, histogram)
   }
 }
 
@@ -125,24 +212,30 @@ fn add_evidence(
   }
 }
 
-// Returns the servers that have requests straddling each goal's limit, in any window that's chosen
-// for it. `is_chosen` takes the goal's index and the window's.
+// A limit that an edge is wanted at, and the windows that it's wanted for.
+pub data Wanted { edge: Edge, in_window: List<Bool> }
+
+// Returns the servers that have requests straddling each edge, in a window where it's wanted for
+// one of their groups.
 pub fn straddling_servers(
   state: State,
-  group: [Pattern],
-  goals: [Goal],
+  groups: Groups,
+  by_group: [List<Wanted>],
   windows: Windows,
-  is_chosen: fn(Int, Int) -> Bool,
-) -> List<List<Text>> {
-  var by_goal = List.filled(goals.size, List<Text>())
-  _ = state.scan(group, whole(windows), (server, slot, histogram) => {
+) -> Map<Edge, List<Text>> {
+  var by_edge = Map<Edge, List<Text>>(), member = Member(groups)
+  patterns = groups.patterns_of(at => not by_group[at].is_empty())
+  _ = state.scan(patterns, whole(windows), (server, slot, histogram) => {
+    member.turn_to(server)
     (first, end) = overlapped(windows, slot)
-    for at, goal in goals {
-      edit servers = by_goal[at]
-      if servers.last() == server or histogram.tally(goal.limit).unsure == 0 { continue }
-      if any window in first..end { is_chosen(at, window) } { servers.push(server) }
+    for at in member.positions {
+      for wanted in by_group[at] {
+        edit servers = by_edge.get_or_insert(wanted.edge, [])
+        if servers.last() == server or histogram.tally(wanted.edge).unsure == 0 { continue }
+        if wanted.in_window[first..end].has(true) { servers.push(server) }
+      }
     }
   })
 
-  by_goal
+  by_edge
 }

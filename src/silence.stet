@@ -1,5 +1,8 @@
 // Finds the minutes in which a server should have posted, and didn't.
+part proofs/silence
+
 import ./calendar { Grain, Period, Windows, whole }
+import ./groups { Groups }
 import ./histogram { Count }
 import ./minutes { Minutes, Run, minute_of, minutes_per_day, start_of }
 import ./names { Pattern, is_in_group }
@@ -130,42 +133,110 @@ pub spec fn are_on_roster(servers: [Text], state: State, group: [Pattern]) -> Bo
   }
 }
 
-pub fn silence_by_window(
+pub spec fn are_silences_of(
+  silences: [Silence],
   state: State,
   group: [Pattern],
+  windows: [Period],
+  now: Moment,
+) -> Bool {
+  opaque
+  silences.size == windows.size
+    and every at, window in windows { is_silence_of(silences[at], state, group, window, now) }
+}
+
+// Returns each group's silence in each window. A server's minutes are read once, however many of
+// the groups it's in.
+pub fn silence_by_window(
+  state: State,
+  groups: Groups,
   windows: Windows,
   now: Moment,
-) -> List<Silence> {
-  claim result.size == windows.size
+) -> List<List<Silence>> {
+  claim result.size == groups.all.size and every each in result { each.size == windows.size }
   claim if state.keeps_key_order() {
-    every at, window in windows { is_silence_of(result[at], state, group, window, now) }
+    every at, group in groups.all { are_silences_of(result[at], state, group, windows, now) }
   }
 
-  var silent = Overlaps(windows), hidden = Overlaps(windows)
-  servers = servers_in(state.roster, group)
+  var by_group = List.filled(groups.all.size, Totals(windows))
+  servers = servers_in(state.roster, groups.patterns())
   period = whole(windows)
+  proof new_totals_count_nobody(by_group, state, groups, windows, now)
+  prove servers[..0] == []
   for done, server in servers {
-    invariant silent.windows.size == windows.size and hidden.windows == silent.windows
-    invariant every at, window in windows { silent.windows[at] == Run.around(window) }
+    invariant by_group.size == groups.all.size and are_all_for(by_group, windows)
     invariant if state.keeps_key_order() {
-      every at, window in silent.windows {
-        silent.total(at) == servers[..done].sum(each => count_silent(state, each, window, now))
-          and hidden.total(at) == servers[..done].sum(each => most_hidden(state, each, window, now))
-      }
+      are_totals_of(by_group, state, groups, servers[..done], now)
     }
 
     duty = state.roster.get(server) else panic("it's on the roster")
     found = silent_minutes(state, server, period, now)
-    prove every window in silent.windows {
-      if state.keeps_key_order() {
-        found.count_in(window) == count_silent(state, server, window, now)
-      }
+    prove if state.keeps_key_order() { is_found_of(found, state, server, windows, now) } by {
+      found_in_each_window(found, state, server, period, windows, now)
     }
 
-    silent.add(found, 1)
-    hidden.add(found, duty.max_per_minute)
+    spec before = by_group
+    positions = groups.having(server)
+    add_to_groups(edit by_group, positions, found, duty.max_per_minute)
+    proof totals_gain_server(
+      by_group,
+      before,
+      positions,
+      found,
+      state,
+      groups,
+      servers[..done],
+      server,
+      windows,
+      now,
+    )
+    prove servers[..done + 1] == servers[..done] + [server]
   }
 
-  (counts, most) = (silent.totals(), hidden.totals())
-  List.filled_by(windows.size, at => Silence { minutes: counts[at], hidden: most[at] })
+  prove servers[..servers.size] == servers
+  silences = silences_of(by_group)
+  proof all_totals_are_silences(silences, by_group, state, groups, servers, windows, now)
+  silences
+}
+
+fn silences_of(by_group: [Totals]) -> List<List<Silence>> {
+  claim result.size == by_group.size and every at, totals in by_group { totals.gives(result[at]) }
+
+  by_group.map(totals => totals.silences())
+}
+
+// One group's silence so far.
+data Totals { silent: Overlaps, hidden: Overlaps }
+
+fn Totals.new(windows: Windows) -> Totals {
+  claim result.are_for(windows) and every at in 0..windows.size {
+    result.silent.total(at) == 0 and result.hidden.total(at) == 0
+  }
+
+  Totals { silent: Overlaps(windows), hidden: Overlaps(windows) }
+}
+
+fn add_to_groups(edit by_group: List<Totals>, positions: [Int], found: Minutes, per_minute: Int) {
+  proved require positions.all_distinct(at => at)
+  claim groups_gained(by_group, old by_group, positions, found, per_minute)
+
+  for done, at in positions {
+    invariant groups_gained(by_group, old by_group, positions[..done], found, per_minute)
+
+    by_group[at].add(found, per_minute)
+  }
+}
+
+fn Totals.add(edit self, found: Minutes, per_minute: Int) {
+  claim @gained(old self, found, per_minute)
+
+  @silent.add(found, 1)
+  @hidden.add(found, per_minute)
+}
+
+fn Totals.silences(self) -> List<Silence> {
+  claim @gives(result)
+
+  (counts, most) = (@silent.totals(), @hidden.totals())
+  List.filled_by(counts.size, at => Silence { minutes: counts[at], hidden: most[at] })
 }

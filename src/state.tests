@@ -1,7 +1,8 @@
 import ./advice
 import ./duty { Span }
+import ./groups { Groups }
 import ./minutes { start_of }
-import ./review { Goal, GoalsByGroup }
+import ./review { Goal, Targets }
 import ./silence { silent_minutes }
 
 // Returns whether the rules let 3 requests be stored, when this many were reported.
@@ -51,12 +52,12 @@ test "advice names a server whose hour is folded, when another's minute isn't ye
 
   state.fold(slot_key("a", minute))
 
-  var targets: GoalsByGroup = Map()
-  targets[["*"]] = [Goal { name: "median", percentile: 50, limit: 20, min_requests: 1 }]
+  goal = Goal { name: "median", percentile: 50, limit: 20, min_requests: 1 }
+  targets = Targets { groups: Groups([["*"]]), goals: [[goal]] }
   windows = Period { from: Moment.epoch(), to: minute.end() }.split(:minute, 2)
     else panic("it has two minutes")
   advised = advice.advise(state, targets, windows, now: minute.end()).suggestions[0]
-  expect advised.may_settle == 1 and advised.servers.keys() == ["a", "b"]
+  expect advised.may_settle == 1 and advised.servers == ["a", "b"]
 }
 
 const midnight = minute_of(Moment.from_seconds(1_803_859_200))

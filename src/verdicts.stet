@@ -6,17 +6,22 @@ import server/verbs { Verbs }
 import ./advice
 import ./calendar { Grain, Period, Windows }
 import ./evidence { Evidence, Verdict, never_quiet }
+import ./groups { Groups }
 import ./histogram { Count }
 import ./inputs { invalid }
+import ./names { Group }
 import ./numbers
 import ./questions
 import ./reports { RequestCount }
-import ./review { Goal, GoalsByGroup }
+import ./review { Goal, Targets }
 import ./state { State, Target }
 
 pub fn add_routes(edit router: http.Router<()>) {
-  router.read("GET /verdicts", show_verdicts)
-  router.read("GET /advice", show_advice)
+  // The index of 1000 of the largest groups takes most of a request's usual 256 MiB.
+  router.with(http.Options { memory: 512 << 20 }, group => {
+    group.read("GET /verdicts", show_verdicts)
+    group.read("GET /advice", show_advice)
+  })
 }
 
 const max_verdicts = 100_000
@@ -24,21 +29,22 @@ const max_verdicts = 100_000
 // With no `target`, it's about all of them. With no `per`, the whole period is one window.
 data Question is http.Query { from: Moment, to: Moment, per: Grain?, target: List<Text> = [] }
 
-data Scope { targets: GoalsByGroup, windows: Windows }
+data Scope { targets: Targets, windows: Windows }
 
 fn Question.scope(self, state: State) -> Scope {
   period = inputs.period(@from, @to)
   if not @target.all(name => state.targets.has(name)) { fail error.not_found("no such target") }
-  var targets: GoalsByGroup = Map(), count = 0
+  var by_group = Map<Group, List<Goal>>(), count = 0
   for row in state.targets.all() {
     name = row.key()
     if not @target.is_empty() and not @target.has(name) { continue }
     Target { percentile, limit, servers, min_requests } = row.value()
     goal = Goal { name, percentile, limit, min_requests: min_requests else never_quiet }
-    targets.get_or_insert(servers, []).push(goal)
+    by_group.get_or_insert(servers, []).push(goal)
     count += 1
   }
 
+  targets = Targets { groups: Groups(by_group.keys()), goals: by_group.values() }
   grain = @per else return Scope { targets, windows: [period] }
   windows = period.split(grain, max_verdicts / max(count, 1))
     else fail invalid("per", "would make more than 100000 verdicts")
@@ -69,8 +75,8 @@ fn judge(state: State, scope: Scope, now: Moment) -> Verdicts {
 
   Scope { targets, windows } = scope
   var verdicts = List<VerdictView>()
-  for group, goals in targets {
-    found = review.evidence_by_window(state, group, goals, windows, now)
+  for group, found in review.evidence_by_window(state, targets, windows, now).by_group {
+    goals = targets.goals[group]
     for at, by_window in found.by_goal {
       for n, evidence in by_window {
         verdicts.push(verdict_view(goals[at], windows[n], evidence, found.silences[n].minutes))
@@ -122,7 +128,7 @@ fn show_advice(_: Anyone, request: Request, question: Question) -> Response {
       settles: suggestion.settles,
       may_settle: suggestion.may_settle,
       targets: suggestion.targets.sorted(),
-      servers: suggestion.servers.keys().sorted(),
+      servers: suggestion.servers.sorted(),
     })
 
     AdviceView { undecided: advised.undecided, edges }

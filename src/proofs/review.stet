@@ -102,6 +102,100 @@ proof fn silences_stay(
   }
 }
 
+spec fn have_silences(by_group: [Review], silences: [List<Silence>]) -> Bool {
+  opaque
+  by_group.size == silences.size
+    and every at, review in by_group { review.silences == silences[at] }
+}
+
+// Whether the histogram was added to just the groups at these positions.
+spec fn groups_gained(
+  after: [Review],
+  before: [Review],
+  positions: [Int],
+  goals: [List<Goal>],
+  windows: [Period],
+  slot: Slot,
+  added: Histogram,
+) -> Bool {
+  after.size == before.size and every at, review in after {
+    review.silences == before[at].silences
+      and if positions.has(at) {
+        at < goals.size
+          and all_gained(review.by_goal, before[at].by_goal, goals[at], windows, slot, added)
+      } else {
+        review.by_goal == before[at].by_goal
+      }
+  }
+}
+
+proof fn groups_gain_row(
+  after: [Review],
+  before: [Review],
+  positions: [Int],
+  rows: [Row],
+  row: Row,
+  windows: [Period],
+  targets: Targets,
+  silences: [List<Silence>],
+) {
+  require groups_gained(after, before, positions, targets.goals, windows, row.slot, row.histogram)
+  require targets.groups.are_positions_of(positions, row.server)
+  require are_reviews_by_group(before, rows, windows, targets), have_silences(before, silences)
+  claim are_reviews_by_group(after, rows + [row], windows, targets)
+  claim have_silences(after, silences)
+
+  prove after.size == targets.goals.size
+  prove every at, group in targets.groups.all {
+    after[at].is_of(in_group(rows + [row], group), windows, targets.goals[at])
+  } by {
+    prove before[at].is_of(in_group(rows, group), windows, targets.goals[at])
+    prove positions.has(at) == is_in_group(row.server, group)
+    group_gains_row(after[at], before[at], rows, row, group, windows, targets.goals[at])
+  }
+}
+
+proof fn group_gains_row(
+  after: Review,
+  before: Review,
+  rows: [Row],
+  row: Row,
+  group: [Pattern],
+  windows: [Period],
+  goals: [Goal],
+) {
+  require before.is_of(in_group(rows, group), windows, goals), after.silences == before.silences
+  require if is_in_group(row.server, group) {
+    all_gained(after.by_goal, before.by_goal, goals, windows, row.slot, row.histogram)
+  } else {
+    after.by_goal == before.by_goal
+  }
+
+  claim after.is_of(in_group(rows + [row], group), windows, goals)
+
+  if is_in_group(row.server, group) {
+    prove in_group(rows + [row], group) == in_group(rows, group) + [row]
+    reviews_gain_row(after.by_goal, before.by_goal, in_group(rows, group), row, windows, goals)
+    silences_stay(after.by_goal, before.by_goal, before.silences, row, windows, goals)
+  } else {
+    prove in_group(rows + [row], group) == in_group(rows, group)
+  }
+}
+
+proof fn finds_each_group(
+  state: State,
+  rows: [Row],
+  patterns: [Pattern],
+  group: [Pattern],
+  period: Period,
+) {
+  require every server: Text {
+    if is_in_group(server, group) { is_in_group(server, patterns) }
+  }
+
+  claim if state.finds(rows, patterns, period) { state.finds(in_group(rows, group), group, period) }
+}
+
 proof fn finds_each_window(
   state: State,
   rows: [Row],
