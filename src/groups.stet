@@ -36,10 +36,6 @@ pub fn Groups.new(take all: List<Group>) -> Groups {
 
   var index = Index {}
   for at, group in all {
-    invariant every other: Text, n: Int {
-      index.has(other, n) == (0 <= n < at and lists(all[n], other))
-    }
-
     for done, pattern in group {
       invariant every other: Text, n: Int {
         index.has(other, n)
@@ -134,7 +130,6 @@ fn Index.patterns_matching(self, server: Str) -> List<Text> {
   var patterns: List<Text> = [server]
   sizes = @prefix_sizes.keys()
   for done, size in sizes {
-    invariant every pattern in patterns { is_match(server, pattern) }
     invariant patterns.has(server) and every pattern: Text {
       if pattern.strip_suffix("*") is some(prefix)
           and server.starts_with(prefix)

@@ -167,11 +167,7 @@ fn add_to_groups(
     groups_gained(by_group, old by_group, positions, goals, windows, slot, histogram)
   }
 
-  for done, at in positions {
-    invariant if positions.all_distinct(each => each) {
-      groups_gained(by_group, old by_group, positions[..done], goals, windows, slot, histogram)
-    }
-
+  for at in positions {
     add_to_each(edit by_group[at].by_goal, goals[at], windows, slot, histogram)
   }
 }

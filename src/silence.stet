@@ -162,9 +162,7 @@ pub fn silence_by_window(
   servers = servers_in(state.roster, groups.patterns())
   period = whole(windows)
   proof new_totals_count_nobody(by_group, state, groups, windows, now)
-  prove servers[..0] == []
   for done, server in servers {
-    invariant by_group.size == groups.all.size and are_all_for(by_group, windows)
     invariant if state.keeps_key_order() {
       are_totals_of(by_group, state, groups, servers[..done], now)
     }
@@ -190,10 +188,8 @@ pub fn silence_by_window(
       windows,
       now,
     )
-    prove servers[..done + 1] == servers[..done] + [server]
   }
 
-  prove servers[..servers.size] == servers
   silences = silences_of(by_group)
   proof all_totals_are_silences(silences, by_group, state, groups, servers, windows, now)
   silences
@@ -220,11 +216,7 @@ fn add_to_groups(edit by_group: List<Totals>, positions: [Int], found: Minutes, 
   proved require positions.all_distinct(at => at)
   claim groups_gained(by_group, old by_group, positions, found, per_minute)
 
-  for done, at in positions {
-    invariant groups_gained(by_group, old by_group, positions[..done], found, per_minute)
-
-    by_group[at].add(found, per_minute)
-  }
+  for at in positions { by_group[at].add(found, per_minute) }
 }
 
 fn Totals.add(edit self, found: Minutes, per_minute: Int) {

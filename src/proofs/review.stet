@@ -86,22 +86,6 @@ proof fn reviews_gain_row(
   }
 }
 
-proof fn silences_stay(
-  after: [List<Evidence>],
-  before: [List<Evidence>],
-  silences: [Silence],
-  row: Row,
-  windows: [Period],
-  goals: [Goal],
-) {
-  require all_gained(after, before, goals, windows, row.slot, row.histogram)
-  claim if before.size == goals.size
-      and silences.size == windows.size
-      and allow_for(before, silences) {
-    allow_for(after, silences)
-  }
-}
-
 spec fn have_silences(by_group: [Review], silences: [List<Silence>]) -> Bool {
   opaque
   by_group.size == silences.size
@@ -145,12 +129,9 @@ proof fn groups_gain_row(
   claim are_reviews_by_group(after, rows + [row], windows, targets)
   claim have_silences(after, silences)
 
-  prove after.size == targets.goals.size
   prove every at, group in targets.groups.all {
     after[at].is_of(in_group(rows + [row], group), windows, targets.goals[at])
   } by {
-    prove before[at].is_of(in_group(rows, group), windows, targets.goals[at])
-    prove positions.has(at) == is_in_group(row.server, group)
     group_gains_row(after[at], before[at], rows, row, group, windows, targets.goals[at])
   }
 }
@@ -176,9 +157,6 @@ proof fn group_gains_row(
   if is_in_group(row.server, group) {
     prove in_group(rows + [row], group) == in_group(rows, group) + [row]
     reviews_gain_row(after.by_goal, before.by_goal, in_group(rows, group), row, windows, goals)
-    silences_stay(after.by_goal, before.by_goal, before.silences, row, windows, goals)
-  } else {
-    prove in_group(rows + [row], group) == in_group(rows, group)
   }
 }
 

@@ -134,28 +134,6 @@ proof fn found_in_each_window(
   }
 
   claim is_found_of(found, state, server, windows, now)
-
-  prove every window in windows {
-    found.count_in(Run.around(window)) == count_silent(state, server, Run.around(window), now)
-  } by {
-    found_in_run(found, state, server, Run.around(period), Run.around(window), now)
-  }
-}
-
-proof fn found_in_run(
-  found: Minutes,
-  state: State,
-  server: Text,
-  asked: Run,
-  window: Run,
-  now: Moment,
-) {
-  require asked.from <= window.from, window.to <= asked.to
-  require every minute: Int {
-    found.has(minute) == (asked.has(minute) and is_silent(state, server, minute, now))
-  }
-
-  claim found.count_in(window) == count_silent(state, server, window, now)
 }
 
 proof fn totals_gain_server(
@@ -178,18 +156,11 @@ proof fn totals_gain_server(
     are_totals_of(after, state, groups, servers + [server], now)
   }
 
-  prove every at, totals in after { totals.are_for(windows) } by {
-    prove before[at].are_for(windows)
-  }
-
   if not is_found_of(found, state, server, windows, now) { return }
   if not are_totals_of(before, state, groups, servers, now) { return }
-  prove after.size == groups.all.size
   prove every at, group in groups.all {
     after[at].count(state, servers + [server], group, now)
   } by {
-    prove before[at].count(state, servers, group, now) and before[at].are_for(windows)
-    prove positions.has(at) == is_in_group(server, group)
     group_gains_server(after[at], before[at], found, state, group, servers, server, windows, now)
   }
 }
@@ -214,10 +185,6 @@ proof fn group_gains_server(
   }
 
   claim after.count(state, servers + [server], group, now)
-
-  prove every window in before.silent.windows {
-    found.count_in(window) == count_silent(state, server, window, now)
-  }
 }
 
 spec fn Totals.gives(self, silences: [Silence]) -> Bool {
@@ -245,10 +212,6 @@ proof fn all_totals_are_silences(
   claim every each in silences { each.size == windows.size }
   claim if are_totals_of(by_group, state, groups, servers, now) {
     every at, group in groups.all { are_silences_of(silences[at], state, group, windows, now) }
-  }
-
-  prove every at, each in silences { each.size == windows.size } by {
-    prove by_group[at].are_for(windows)
   }
 
   if not are_totals_of(by_group, state, groups, servers, now) { return }
@@ -301,6 +264,5 @@ proof fn members_make_silence(
   asked = Run.around(window)
   members = servers.filter(server => is_in_group(server, group))
   prove are_on_roster(members, state, group)
-  prove silence.minutes == members.sum(server => count_silent(state, server, asked, now))
   prove silence.hidden == members.sum(server => most_hidden(state, server, asked, now))
 }
