@@ -1,35 +1,13 @@
 // Several groups of servers, which may overlap. A question reads each server once, and looks up
 // here which groups it counts toward. That doesn't go through the groups that it isn't in.
+part proofs/groups
+
 import ./names { Group, Pattern, is_in_group, is_match }
 
 pub type Groups { pub readonly all: List<Group>, index: Index }
   claim every pattern: Text, at: Int {
     @index.has(pattern, at) == (0 <= at < @all.size and lists(@all[at], pattern))
   }
-
-spec fn lists(group: [Pattern], pattern: Text) -> Bool {
-  any each in group { each == pattern }
-}
-
-// The positions of the groups that have each pattern, and the sizes of what comes before a *.
-type Index { by_pattern: Map<Pattern, List<Int>> = Map(), prefix_sizes: Set<Int> = Set() }
-  claim every pattern, _ in @by_pattern {
-    if pattern.strip_suffix("*") is some(prefix) { @prefix_sizes.has(prefix.size) }
-  }
-
-spec fn Index.has(self, pattern: Text, at: Int) -> Bool {
-  opaque
-  @by_pattern.get(pattern) is some(found) and found.has(at)
-}
-
-fn Index.add(edit self, pattern: Pattern, at: Int) {
-  claim every other: Text, n: Int {
-    @has(other, n) == ((old self).has(other, n) or (other == pattern and n == at))
-  }
-
-  @by_pattern.get_or_insert(pattern, []).push(at)
-  if pattern.strip_suffix("*") is some(prefix) { @prefix_sizes.add(prefix.size) }
-}
 
 pub fn Groups.new(take all: List<Group>) -> Groups {
   claim result.all == old all
@@ -120,6 +98,21 @@ pub fn Member.turn_to(edit self, server: Str) {
   @server = server
 }
 
+// The positions of the groups that have each pattern, and the sizes of what comes before a *.
+type Index { by_pattern: Map<Pattern, List<Int>> = Map(), prefix_sizes: Set<Int> = Set() }
+  claim every pattern, _ in @by_pattern {
+    if pattern.strip_suffix("*") is some(prefix) { @prefix_sizes.has(prefix.size) }
+  }
+
+fn Index.add(edit self, pattern: Pattern, at: Int) {
+  claim every other: Text, n: Int {
+    @has(other, n) == ((old self).has(other, n) or (other == pattern and n == at))
+  }
+
+  @by_pattern.get_or_insert(pattern, []).push(at)
+  if pattern.strip_suffix("*") is some(prefix) { @prefix_sizes.add(prefix.size) }
+}
+
 // Returns patterns that match the server, including all of those in the index.
 fn Index.patterns_matching(self, server: Str) -> List<Text> {
   claim every pattern in result { is_match(server, pattern) }
@@ -144,18 +137,4 @@ fn Index.patterns_matching(self, server: Str) -> List<Text> {
   }
 
   patterns
-}
-
-proof fn only_pattern_of_size(server: Str, size: Int, starred: Text) {
-  require starred == server.first_bytes(size) + "*"
-  claim is_match(server, starred)
-  claim every pattern: Text {
-    if pattern.strip_suffix("*") is some(prefix)
-        and server.starts_with(prefix)
-        and prefix.size == size {
-      pattern == starred
-    }
-  } by {
-    if pattern.strip_suffix("*") is some(prefix) { utf8_match(server.bytes, prefix.bytes, 0) }
-  }
 }
