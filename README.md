@@ -81,7 +81,7 @@ src/honesty.stet, src/history.stet, src/hidden.stet and src/recut.stet state the
 
 **Answering**
 - A question finds each of its group's histograms that overlaps its period or window, once, and no others. One is borderline just if the period cuts through its minute, hour or day.
-- That's so for each target, whichever others are judged with it. Verdicts scan the histograms just once, and advice twice, however many groups there are.
+- That's so for each target, whichever others are judged with it. Verdicts scan the histograms at most once, and advice at most twice, however many groups there are.
 - `per` cuts a period into one window for each minute, hour or day that it overlaps, with no gaps.
 - Suppose that every unposted request was in a silent minute, and no such minute had more than its `max_per_minute`. Then these are true of all the requests that the group really served in the period:
   - The percentile is within its bounds, and the count is within the range that comes with them.
@@ -114,8 +114,10 @@ src/honesty.stet, src/history.stet, src/hidden.stet and src/recut.stet state the
 - That targets get the same verdicts and advice together as alone, in src/overlap.tests, and that overlapping groups cost about as much as identical ones, in test/overlap.py and slow/overlap.py.
 - That targets on one group share the cost of reading it, and that a merge costs about the same wherever its new buckets go, in test/cost.py.
 
+The scripts in slow/ take minutes, so they are run by hand. slow/fleet.py says how.
+
 ## Speed
-On four cores, it took 19,000 posts a second. A question gets 503 or 504 if it takes over 30 s. It may get 503 sooner if the server is overloaded or is tidying its files, and can then be asked again. These were about one day that hadn't been folded:
+On four cores, it took 19,000 posts a second, and a post with a key costs more. A question gets 503 or 504 if it takes over 30 s. It may get 503 sooner if the server is overloaded or is tidying its files, and can then be asked again. These were about one day that hadn't been folded:
 
 | Servers | Question | Time |
 |-|-|-|
