@@ -1,6 +1,6 @@
 // Takes the advice: posts the same requests with the advised edge, and looks at the verdict.
-import server/scenarios { day, power_loss, start, wait }
-import ./scenes { between, get, post_durations, set_target, verdicts, with_server }
+import server/scenarios { day, wait }
+import ./scenes { between, get, post_durations, restart, set_target, verdicts, with_server }
 
 with scenarios
 
@@ -22,8 +22,7 @@ fn post_both_ways(minutes: [Minute], percentile: Str, limit: Int) {
 
 fn fold_and_restart() {
   wait(2 * day + 5m)
-  power_loss()
-  start([])
+  restart(:power_cut)
 }
 
 // Returns how many verdicts the advised edge settles, and how many it may settle.

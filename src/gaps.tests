@@ -1,13 +1,13 @@
 // Examples of silence, on the real server.
-import server/scenarios { anonymous, day, move_clock, power_loss, start, wait, write_file }
-import ./main
-import ./scenes { get, post, set_entry, set_target, span, verdicts, with_server, yesterday }
+import server/scenarios { anonymous, day, move_clock, wait }
+import ./scenes {
+  during, get, post, restart, set_entry, set_target, span, verdicts, with_old_data, with_server,
+  yesterday,
+}
 
 with scenarios
 
-fn during(from: Str, to: Str) -> Text { "from={yesterday(from)}&to={yesterday(to)}&server=web-*" }
-
-const that_period = "from={yesterday("10:00")}&to={yesterday("10:10")}"
+const that_period = during("10:00", "10:10")
 const ten_minutes = "{that_period}&server=web-*"
 const whole_day = "from=2027-02-28T00:00:00Z&to=2027-03-01T00:00:00Z&server=web-*"
 const cut_minutes = "from=2027-02-28T10:05:30Z&to=2027-02-28T10:06:30Z&server=web-*"
@@ -59,8 +59,9 @@ test "a gap is listed once, with the whole of each minute that the period overla
         + `{"server":"web-2","from":"2027-02-28T10:05:00.000Z","to":"2027-02-28T10:10:00.000Z"}]}`
     expect gaps("{ten_minutes}&server=web-2") == (5, ["web-2 10:05 10:10"])
     expect gaps(cut_minutes) == (2, ["web-2 10:05 10:07"])
-    expect get("/gaps?{during("09:00", "10:05")}").body == `{"silent_minutes":0,"gaps":[]}`
-    expect get("/gaps?{during("10:00", "10:00")}").status() == 400
+    expect get("/gaps?{during("09:00", "10:05")}&server=web-*").body
+      == `{"silent_minutes":0,"gaps":[]}`
+    expect get("/gaps?{during("10:00", "10:00")}&server=web-*").status() == 400
   })
 }
 
@@ -80,11 +81,7 @@ test "folds and restarts leave a gap as it was, and a late post of zeros divides
   with_silent_server(() => {
     for days in [2, 60] {
       wait(days * day)
-      if days == 60 {
-        power_loss()
-        start([])
-      }
-
+      if days == 60 { restart(:power_cut) }
       expect gaps(ten_minutes) == (5, ["web-2 10:05 10:10"])
       expect counts(ten_minutes) == (5, 0, 1150) and counts(whole_day) == (5, 1050, 1150)
     }
@@ -131,7 +128,8 @@ test "percentiles allow for what silence may hide, and the histogram shows only 
           + `{"percentile":95,"above_ms":100,"up_to_ms":null}]`
     }
 
-    expect counts(cut_minutes) == (2, 0, 240) and counts(during("10:00", "10:05")) == (0, 550, 550)
+    expect counts(cut_minutes) == (2, 0, 240)
+    expect counts("{during("10:00", "10:05")}&server=web-*") == (0, 550, 550)
     expect get("/histogram?{ten_minutes}").json_at("requests") == `{"at_least":1050,"at_most":1050}`
   })
 }
@@ -189,16 +187,8 @@ test "a year of silence alone names no server, and decides nothing" {
 // same ones for 2027-01-05, which it had folded into their hour.
 const old_files = embed "before_roster/"
 
-fn with_old_data(scene: fn()) {
-  scenarios.run(main.main, autostart: false, () => {
-    for (name, contents) in old_files { write_file("data/{name}", contents) }
-    start([])
-    scene()
-  })
-}
-
 test "minutes that were saved unfolded count as posted, and still do once they're folded" {
-  with_old_data(() => {
+  with_old_data(old_files, () => {
     expect set_web_2(20) == 201
     expect gaps(ten_minutes) == (5, ["web-2 10:05 10:10"])
       and counts(ten_minutes) == (5, 1050, 1150)
@@ -209,7 +199,7 @@ test "minutes that were saved unfolded count as posted, and still do once they'r
 
 test "in an hour that was saved folded, a minute is silent until a new post names it" {
   hour = "from=2027-01-05T10:00:00Z&to=2027-01-05T11:00:00Z&server=web-*"
-  with_old_data(() => {
+  with_old_data(old_files, () => {
     _ = set_entry("web-2", 20, [`{"from":"2027-01-05T10:00:00Z","to":"2027-01-05T10:10:00Z"}`])
     expect gaps(hour) == (10, ["web-2 2027-01-05T10:00 2027-01-05T10:10"])
     expect counts(hour) == (10, 1050, 1250)

@@ -1,19 +1,13 @@
 // Examples of each route, on the real server.
 import json
 import tasks
-import server/scenarios { Reply, anonymous, day, power_loss, start, wait }
+import server/scenarios { Reply, anonymous, day, wait }
 import ./scenes {
-  between, count_of, eight, get, histogram_json, morning, post, requests_between, set_entry,
-  set_target, verdicts, with_server,
+  between, count_of, eight, expect_refused, get, histogram_json, morning, post, requests_between,
+  restart, set_entry, set_target, verdicts, with_server,
 }
 
 with scenarios
-
-// Returns the field that a 400 blames.
-fn refused_field(reply: Reply) -> Text {
-  expect reply.status() == 400
-  reply.text_at("field")
-}
 
 test "a histogram is accepted" {
   with_server(() => {
@@ -24,16 +18,16 @@ test "a histogram is accepted" {
 
 test "a malformed histogram is refused" {
   with_server(() => {
-    expect refused_field(post("", eight, "[1]", "[1,1]")) == "server"
-    expect refused_field(post("web*", eight, "[1]", "[1,1]")) == "server"
-    expect refused_field(post("a", "2027-03-01T08:00:01Z", "[1]", "[1,1]")) == "minute"
-    expect refused_field(post("a", eight, "[2,1]", "[1,1,1]")) == "edges_ms"
-    expect refused_field(post("a", eight, "[1,1]", "[1,1,1]")) == "edges_ms"
-    expect refused_field(post("a", eight, "[-1]", "[1,1]")) == "edges_ms[0]"
-    expect refused_field(post("a", eight, "[0.0000001]", "[1,1]")) == "edges_ms[0]"
-    expect refused_field(post("a", eight, "[1]", "[1]")) == "counts"
-    expect refused_field(post("a", eight, "[1]", "[1,-1]")) == "counts[1]"
-    expect refused_field(post("a", eight, "[1]", "[1,1000000001]")) == "counts[1]"
+    expect_refused(post("", eight, "[1]", "[1,1]"), "server")
+    expect_refused(post("web*", eight, "[1]", "[1,1]"), "server")
+    expect_refused(post("a", "2027-03-01T08:00:01Z", "[1]", "[1,1]"), "minute")
+    expect_refused(post("a", eight, "[2,1]", "[1,1,1]"), "edges_ms")
+    expect_refused(post("a", eight, "[1,1]", "[1,1,1]"), "edges_ms")
+    expect_refused(post("a", eight, "[-1]", "[1,1]"), "edges_ms[0]")
+    expect_refused(post("a", eight, "[0.0000001]", "[1,1]"), "edges_ms[0]")
+    expect_refused(post("a", eight, "[1]", "[1]"), "counts")
+    expect_refused(post("a", eight, "[1]", "[1,-1]"), "counts[1]")
+    expect_refused(post("a", eight, "[1]", "[1,1000000001]"), "counts[1]")
   })
 }
 
@@ -77,9 +71,9 @@ test "a minute that the period cuts is borderline, and one that it only touches 
 
 test "a question needs a period and a group" {
   with_server(() => {
-    expect refused_field(get("/histogram?{morning}")) == "server"
-    expect refused_field(get("/histogram?{morning}&server=a**")).starts_with("server")
-    expect refused_field(get("/histogram?server=a&{between("08:00:00", "08:00:00")}")) == "to"
+    expect_refused(get("/histogram?{morning}"), "server")
+    expect_refused(get("/histogram?{morning}&server=a**"), "server")
+    expect_refused(get("/histogram?server=a&{between("08:00:00", "08:00:00")}"), "to")
   })
 }
 
@@ -112,8 +106,7 @@ test "whatever fails, a retry is counted once, and outlasts a power loss" {
   with_server(() => {
     _ = simulate(() => post_under_key())
     expect post_under_key().status() == 201
-    power_loss()
-    start([])
+    restart(:power_cut)
     expect count_of("server=a") == 7
   })
 }
@@ -129,7 +122,7 @@ test "percentiles are bounded across mismatched edges" {
 
     expect get("/percentiles?{morning}&server=db&p=50").json_at("percentiles") == "[]"
     bad = each("", "&p=0", "&p=100.1", "&p=99.99999")
-    expect refused_field(get("/percentiles?{morning}&server=*{bad}")).starts_with("p")
+    expect_refused(get("/percentiles?{morning}&server=*{bad}"), "p")
   })
 }
 
@@ -193,8 +186,7 @@ test "a target is set, replaced and removed" {
   with_server(() => {
     expect set_target("web", "99", "300").status() == 201
     expect set_target("web", "99.9", "0.5", `["web-*","db"]`).status() == 200
-    power_loss()
-    start([])
+    restart(:power_cut)
     expect get("/targets").body
       == `{"targets":[{"name":"web","percentile":99.9,"limit_ms":0.5,"servers":["web-*","db"]}]}`
 
@@ -206,12 +198,12 @@ test "a target is set, replaced and removed" {
 
 test "a malformed target is refused" {
   with_server(() => {
-    expect refused_field(set_target("web", "0", "300")) == "percentile"
-    expect refused_field(set_target("web", "99", "-1")) == "limit_ms"
-    expect refused_field(set_target("web", "99", "300", "[]")) == "servers"
-    expect refused_field(set_target("web", "99", "300", `["a*b"]`)) == "servers[0]"
+    expect_refused(set_target("web", "0", "300"), "percentile")
+    expect_refused(set_target("web", "99", "-1"), "limit_ms")
+    expect_refused(set_target("web", "99", "300", "[]"), "servers")
+    expect_refused(set_target("web", "99", "300", `["a*b"]`), "servers[0]")
     long_names = json.encode(List.filled(101, "a".repeat(200)))
-    expect refused_field(set_target("web", "99", "300", long_names)) == "servers"
+    expect_refused(set_target("web", "99", "300", long_names), "servers")
   })
 }
 
@@ -280,8 +272,8 @@ test "verdicts can be asked for by target, and not without end" {
     expect get("/verdicts?{morning}&target=gone").status() == 404
     ages = "from=0000-01-01T00:00:00Z&to=9999-12-31T23:59:59Z"
     expect verdicts(ages) == "met missed"
-    expect refused_field(get("/verdicts?{ages}&per=day")) == "per"
-    expect refused_field(get("/verdicts?{morning}&per=week")) == "per"
+    expect_refused(get("/verdicts?{ages}&per=day"), "per")
+    expect_refused(get("/verdicts?{morning}&per=week"), "per")
   })
 }
 
@@ -338,6 +330,6 @@ test "targets come in the order of their names, whichever of them share a group"
     expect verdicts(query)
       == "undecided no_requests undecided no_requests met no_requests undecided no_requests"
     expect get("/advice?{query}").json_at("edges.0.targets") == `["t2","t4"]`
-    expect refused_field(get("/verdicts?from={eight}&to=2027-03-21T08:00:00Z&per=minute")) == "per"
+    expect_refused(get("/verdicts?from={eight}&to=2027-03-21T08:00:00Z&per=minute"), "per")
   })
 }

@@ -2,8 +2,8 @@
 // to be just what the model works out from the requests' buckets, and true of the requests
 // themselves. The model shares no code with the server.
 import json { Json }
-import server/scenarios { anonymous, day, power_loss, start, wait }
-import ./scenes { get, post_durations, set_entry, set_target, with_server }
+import server/scenarios { anonymous, day, wait }
+import ./scenes { get, post_durations, restart, set_entry, set_target, with_server }
 
 with scenarios
 
@@ -441,10 +441,7 @@ fn Model.act(edit self, action: Action) {
       wait(days * day)
       @days_on += days
     }
-    :crash => {
-      power_loss()
-      start([])
-    }
+    :crash => restart(:power_cut)
   }
 }
 

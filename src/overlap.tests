@@ -1,7 +1,7 @@
 // Targets whose groups overlap are judged together, and none may change another's answers.
 import json { Json }
 import server/scenarios { wait }
-import ./scenes { get, post, set_entry, set_target, span, with_server, yesterday }
+import ./scenes { during, get, post, set_entry, set_target, span, with_server, yesterday }
 
 with scenarios
 
@@ -76,7 +76,7 @@ fn expect_same_as_alone(targets: [Drawn]) {
     for pause in [0s, 48h] {
       wait(pause)
       for per in ["minute", "hour"] {
-        query = "from={yesterday("10:00")}&to={yesterday("10:03")}&per={per}"
+        query = "{during("10:00", "10:03")}&per={per}"
         alone = List.filled_by(targets.size, n => "{query}&target=t{n.zero_pad(2)}")
         expect verdicts_on(query) == alone.flat_map(it => verdicts_on(it))
         expect advice_on(query) == added_up(alone.map(it => advice_on(it)))

@@ -1,11 +1,13 @@
 // Retries under an idempotency key.
 import tasks
 import server/scenarios {
-  Reply, anonymous, becomes_true, day, kill, move_clock, power_loss, read_file_bytes, remove_file,
-  send_sigterm, start, wait, write_file,
+  Reply, anonymous, becomes_true, day, read_file_bytes, remove_file, send_sigterm, start, wait,
+  write_file,
 }
-import ./main
-import ./scenes { eight, get, histogram_json, send_from, with_proxied_server, with_server }
+import ./scenes {
+  Stop, eight, get, histogram_json, restart, send_from, with_old_data, with_proxied_server,
+  with_server,
+}
 
 with scenarios
 
@@ -27,19 +29,6 @@ fn expect_counted(requests: Int) {
 // A minute that has been folded is only borderline in a period that ends with it.
 fn is_folded(minute: Str, end: Str) -> Bool {
   get("/histogram?server=*&from={minute}&to={end}").int_at("requests.at_least") == 0
-}
-
-type Stop = stays_up | sigterm | killed | power_cut
-
-fn restart(stop: Stop) {
-  match stop {
-    :stays_up => return
-    :sigterm => send_sigterm()
-    :killed => kill()
-    :power_cut => power_loss()
-  }
-
-  start([])
 }
 
 test "a retry isn't counted for a whole day, through restarts and folds" {
@@ -214,10 +203,7 @@ test "a retry adds nothing after the library's file of repeats is damaged" {
 const old_files = embed "before_retries/"
 
 test "a key that an older build saved still stops an exact copy" {
-  scenarios.run(main.main, autostart: false, () => {
-    for (name, contents) in old_files { write_file("data/{name}", contents) }
-    move_clock(-51 * day)
-    start([])
+  with_old_data(old_files, days_earlier: 51, () => {
     expect_unsure(post_under_key(eight))
     expect_counted(7)
     expect_accepted(post_under_key(eight, "[4,3]"))

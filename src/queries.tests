@@ -1,10 +1,10 @@
 // Which names a question's query may have.
-import server/scenarios { Reply, served_routes }
-import ./scenes { get, post, set_target, verdicts, with_server, yesterday }
+import server/scenarios { served_routes }
+import ./scenes { during, expect_refused, get, post, set_target, verdicts, with_server, yesterday }
 
 with scenarios
 
-const that_minute = "from={yesterday("10:00")}&to={yesterday("10:01")}"
+const that_minute = during("10:00", "10:01")
 
 // The group as a whole is fast, and all of api-2's requests are slow.
 fn with_api(scene: fn()) {
@@ -14,10 +14,6 @@ fn with_api(scene: fn()) {
     _ = set_target("api", "90", "300", `["api-*"]`)
     scene()
   })
-}
-
-fn expect_refused(reply: Reply, name: Str) {
-  expect reply.status() == 400 and reply.text_at("field") == name
 }
 
 test "a question is refused if part of it would be ignored" {

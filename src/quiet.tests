@@ -1,11 +1,11 @@
 // Examples of targets with `min_requests`, on the real server.
-import server/scenarios { Reply, day, power_loss, start, wait, write_file }
-import ./main
-import ./scenes { get, post, set_entry, set_target, span, verdicts, with_server, yesterday }
+import server/scenarios { Reply, day, wait }
+import ./scenes {
+  during, expect_refused, get, post, restart, set_entry, set_target, span, verdicts, with_old_data,
+  with_server, yesterday,
+}
 
 with scenarios
-
-fn during(from: Str, to: Str) -> Text { "from={yesterday(from)}&to={yesterday(to)}" }
 
 const each_minute = "{during("10:00", "10:06")}&per=minute"
 const that_hour = during("10:00", "11:00")
@@ -91,8 +91,7 @@ test "a min_requests of 1 is shown, and leaves no window quiet" {
 test "a min_requests that's out of range or not whole is refused, and changes nothing" {
   with_quiet_server(() => {
     for value in ["0", "-1", "2.5", `"10"`, "1000000001", `""`, "true", "[10]", "1e30"] {
-      reply = set_api(value)
-      expect reply.status() == 400 and reply.text_at("field") == "min_requests"
+      expect_refused(set_api(value), "min_requests")
       expect get("/targets").int_at("targets.0.min_requests") == 10
     }
 
@@ -116,8 +115,7 @@ test "a quiet minute's requests count in a longer window, through a fold and a p
     expect first_verdict(that_hour) == (verdict, (52, 52), (41, 49))
 
     wait(2 * day)
-    power_loss()
-    start([])
+    restart(:power_cut)
     expect first_verdict(each_minute) == ("undecided", (0, 52), (0, 49))  // It has been folded.
     expect first_verdict(that_hour) == (verdict, (52, 52), (41, 49))
   })
@@ -171,15 +169,12 @@ test "min_requests changes no count, percentile, histogram or gap" {
 const old_files = embed "before_quiet/"
 
 test "a target that was saved before there was min_requests has none, and can be given one" {
-  scenarios.run(main.main, autostart: false, () => {
-    for (name, contents) in old_files { write_file("data/{name}", contents) }
-    start([])
+  with_old_data(old_files, () => {
     expect get("/targets").json_at("targets.0") == plain_api
     expect_no_window_is_quiet()
 
     expect set_api("10").status() == 200
-    power_loss()
-    start([])
+    restart(:power_cut)
     expect get("/targets").int_at("targets.0.min_requests") == 10
     expect verdicts(each_minute) == "met met missed undecided met no_requests"
   })

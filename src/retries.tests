@@ -1,8 +1,8 @@
 // Compares which posts the server counts with a plain list of those that it has counted, as several
 // addresses send a few posts under a few keys, written in several ways.
 import json { Json }
-import server/scenarios { power_loss, start, wait }
-import ./scenes { get, send_from, with_proxied_server }
+import server/scenarios { wait }
+import ./scenes { get, restart, send_from, with_proxied_server }
 
 with scenarios
 
@@ -82,10 +82,7 @@ fn Model.act(edit self, action: Action) {
       wait(13h)
       @hour += 13
     }
-    :crash => {
-      power_loss()
-      start([])
-    }
+    :crash => restart(:power_cut)
   }
 
   reported = json.decode<Servers>(get("/servers").body).servers

@@ -1,6 +1,6 @@
 import tasks
-import server/scenarios { anonymous, power_loss, start }
-import ./scenes { count_of, eight, get, post, set_entry, span, with_server, yesterday }
+import server/scenarios { anonymous }
+import ./scenes { count_of, eight, get, post, restart, set_entry, span, with_server, yesterday }
 
 with scenarios
 
@@ -16,8 +16,7 @@ test "a roster entry is set, replaced and removed, and its server's posts stay" 
 
     db = set_entry("db", 10_000_000, [`{"from":"2000-01-01T00:00:00Z","to":null}`])
     expect db.status() == 201
-    power_loss()
-    start([])
+    restart(:power_cut)
     expect get("/roster").body == "\{\"roster\":[{db.body},{web}]}"
 
     expect anonymous().delete("/roster/web").status() == 204

@@ -1,6 +1,8 @@
 // Helpers for the tests that run the real server on a simulated network, disk and clock, which
 // starts just after 2027-03-01T09:00:00Z.
-import server/scenarios { Reply, anonymous }
+import server/scenarios {
+  Reply, anonymous, kill, move_clock, power_loss, send_sigterm, start, write_file,
+}
 import ./main
 
 pub fn with_server(scenario: fn()) { scenarios.run(main.main, scenario) }
@@ -8,6 +10,37 @@ pub fn with_server(scenario: fn()) { scenarios.run(main.main, scenario) }
 // Behind a proxy, a test can choose each client's address.
 pub fn with_proxied_server(scenario: fn()) {
   scenarios.run(main.main, settings: ["STET_BEHIND_PROXY=http", "HOSTS=127.0.0.1"], scenario)
+}
+
+// Each file of a data folder, by name.
+pub type DataFiles = [(Str, [u8])]
+
+// Starts the server on what an older build saved.
+pub fn with_old_data(files: DataFiles, days_earlier: Int = 0, scenario: fn()) {
+  scenarios.run(main.main, autostart: false, () => {
+    for (name, contents) in files { write_file("data/{name}", contents) }
+    move_clock(-days_earlier * scenarios.day)
+    start([])
+    scenario()
+  })
+}
+
+pub type Stop = stays_up | sigterm | killed | power_cut
+
+pub fn restart(stop: Stop) {
+  match stop {
+    :stays_up => return
+    :sigterm => send_sigterm()
+    :killed => kill()
+    :power_cut => power_loss()
+  }
+
+  start([])
+}
+
+// Expects a 400 that blames this field.
+pub fn expect_refused(reply: Reply, field: Str) {
+  expect reply.status() == 400 and reply.text_at("field") == field
 }
 
 pub fn send_from(address: Str, key: Str?, histogram: Str) -> Reply {
@@ -70,6 +103,9 @@ pub fn verdicts(query: Str) -> Text {
 
 // Takes a time of day such as "10:05".
 pub fn yesterday(minute: Str) -> Text { "2027-02-28T{minute}:00.000Z" }
+
+// Returns the query for a period of yesterday.
+pub fn during(from: Str, to: Str) -> Text { "from={yesterday(from)}&to={yesterday(to)}" }
 
 pub fn span(from: Str, to: Str) -> Text {
   "\{\"from\":\"{yesterday(from)}\",\"to\":\"{yesterday(to)}\"}"
