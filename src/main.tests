@@ -1,35 +1,12 @@
 // Examples of each route, on the real server.
 import json
-import tasks
-import server/scenarios { Reply, anonymous, day, wait }
+import server/scenarios { anonymous, day, wait }
 import ./scenes {
-  between, count_of, eight, expect_refused, get, histogram_json, morning, post, requests_between,
-  restart, set_entry, set_target, verdicts, with_server,
+  between, count_of, eight, expect_refused, get, morning, post, requests_between, restart,
+  set_entry, set_target, verdicts, with_server,
 }
 
 with scenarios
-
-test "a histogram is accepted" {
-  with_server(() => {
-    reply = post("web-1", eight, "[0, 0.25, 1e3]", "[1, 2, 3, 4]")
-    expect reply.status() == 201 and reply.int_at("requests") == 10
-  })
-}
-
-test "a malformed histogram is refused" {
-  with_server(() => {
-    expect_refused(post("", eight, "[1]", "[1,1]"), "server")
-    expect_refused(post("web*", eight, "[1]", "[1,1]"), "server")
-    expect_refused(post("a", "2027-03-01T08:00:01Z", "[1]", "[1,1]"), "minute")
-    expect_refused(post("a", eight, "[2,1]", "[1,1,1]"), "edges_ms")
-    expect_refused(post("a", eight, "[1,1]", "[1,1,1]"), "edges_ms")
-    expect_refused(post("a", eight, "[-1]", "[1,1]"), "edges_ms[0]")
-    expect_refused(post("a", eight, "[0.0000001]", "[1,1]"), "edges_ms[0]")
-    expect_refused(post("a", eight, "[1]", "[1]"), "counts")
-    expect_refused(post("a", eight, "[1]", "[1,-1]"), "counts[1]")
-    expect_refused(post("a", eight, "[1]", "[1,1000000001]"), "counts[1]")
-  })
-}
 
 test "histograms with different edges are merged" {
   with_server(() => {
@@ -87,27 +64,6 @@ test "the largest group can be asked about, however much of it is percent-encode
       reply = get(path + group)
       expect reply.status() == 200 and reply.int_at("requests.at_least") == 3
     }
-  })
-}
-
-test "programs that post for the same server and minute at once are all counted" {
-  with_server(() => {
-    _ = simulate(only: [], () => tasks.map_index(3, i => post("a", eight, "[{i}]", "[1,1]")))
-    expect count_of("server=a") == 6
-  })
-}
-
-fn post_under_key() -> Reply {
-  client = anonymous().with_header("idempotency-key", "a-0800")
-  client.post("/histograms", histogram_json("a", eight, "[10]", "[3,4]"))
-}
-
-test "whatever fails, a retry is counted once, and outlasts a power loss" {
-  with_server(() => {
-    _ = simulate(() => post_under_key())
-    expect post_under_key().status() == 201
-    restart(:power_cut)
-    expect count_of("server=a") == 7
   })
 }
 

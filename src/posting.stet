@@ -12,7 +12,7 @@ import ./names { Name }
 import ./retries
 import ./state { database }
 
-pub fn add_routes(edit router: http.Router<()>) { router.write("POST /histograms", post) }
+pub fn add_routes(edit router: http.Router<()>) { router.write("POST /histograms", accept) }
 
 type Edges = List<Millis> where it.size <= 1000, "can't have more than 1000 edges"
 type PostedCount = Int where 0 <= it <= 1_000_000_000
@@ -20,7 +20,7 @@ type PostedCount = Int where 0 <= it <= 1_000_000_000
 data Posted is Json { server: Name, minute: Moment, edges_ms: Edges, counts: List<PostedCount> }
 data Receipt is Json { requests: Count }
 
-fn post(_: Anyone<NoLimit>, request: Request, posted: Posted) -> Response {
+fn accept(_: Anyone<NoLimit>, request: Request, posted: Posted) -> Response {
   minute = Slot.containing(:minute, posted.minute)
   if minute.start != posted.minute { fail invalid("minute", "must be the start of a minute") }
 

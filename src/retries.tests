@@ -1,115 +1,222 @@
-// Compares which posts the server counts with a plain list of those that it has counted, as several
-// addresses send a few posts under a few keys, written in several ways.
-import json { Json }
-import server/scenarios { wait }
-import ./scenes { get, restart, send_from, with_proxied_server }
+// Examples of retries under an idempotency key. retries_model.tests tries many more.
+import tasks
+import server/scenarios {
+  Reply, anonymous, becomes_true, day, read_file_bytes, remove_file, send_sigterm, start, wait,
+  write_file,
+}
+import ./scenes {
+  Stop, eight, get, histogram_json, restart, send_from, with_old_data, with_proxied_server,
+  with_server,
+}
 
 with scenarios
 
-type Sender = first | standby | third
-type Key = one | two
-
-// Each differs from the first in one thing. An edge between empty buckets isn't even stored.
-table Post   | server: Str | minute: Int | edges: [Int]    | counts: [Int] {
-  usual      | "a"         | 0           | [100, 500, 900] | [3, 0, 0, 0]
-  elsewhere  | "b"         | 0           | [100, 500, 900] | [3, 0, 0, 0]
-  later      | "a"         | 1           | [100, 500, 900] | [3, 0, 0, 0]
-  other_edge | "a"         | 0           | [100, 500, 901] | [3, 0, 0, 0]
-  slower     | "a"         | 0           | [100, 500, 900] | [2, 1, 0, 0]
+fn post_under_key(minute: Str, counts: Str = "[3,4]") -> Reply {
+  client = anonymous().with_header("idempotency-key", "a-1")
+  client.post("/histograms", histogram_json("a", minute, "[10]", counts))
 }
 
-type Spelling = plain | spaced | reversed | decimals | exponents | offset | escaped
+fn expect_accepted(reply: Reply) {
+  expect reply.status() == 201 and reply.int_at("requests") == 7
+}
 
-fn Post.written(self, spelling: Spelling) -> Text {
-  server = if spelling == :escaped { "\\u00{Int(@server[0]).hex(2)}" } else { "{@server}" }
-  time = if spelling == :offset { "11:0{@minute}:00.000+01:00" } else { "10:0{@minute}:00Z" }
-  edges = @edges.map(edge => match spelling {
-    :decimals => "{edge}.0"
-    :exponents => "{edge}0e-1"
-    else => "{edge}"
+fn expect_counted(requests: Int) {
+  always = "from=2000-01-01T00:00:00Z&to=2030-01-01T00:00:00Z"
+  expect get("/histogram?server=*&{always}").int_at("requests.at_least") == requests
+  expect get("/servers").int_at("servers.0.requests") == requests
+}
+
+// A minute that has been folded is only borderline in a period that ends with it.
+fn is_folded(minute: Str, end: Str) -> Bool {
+  get("/histogram?server=*&from={minute}&to={end}").int_at("requests.at_least") == 0
+}
+
+test "a retry isn't counted for a whole day, through restarts and folds" {
+  stop = each(Stop.all)
+
+  // In that day, these stay as they are, are folded into an hour, and are folded into a day.
+  (hour, folds) = each(("2027-03-01T08", false), ("2027-02-27T12", true), ("2020-01-01T00", true))
+  minute = "{hour}:00:00Z"
+  with_server(() => {
+    expect_accepted(post_under_key(minute))
+    for pause in [0s, 12h, 12h - 30s] {
+      wait(pause)
+      restart(stop)
+      expect_counted(7)
+      expect_accepted(post_under_key(minute))
+      expect_counted(7)
+    }
+
+    expect is_folded(minute, "{hour}:01:00Z") == folds
   })
+}
 
-  var fields: List<Text> = [
-    "\"server\":\"{server}\"",
-    "\"minute\":\"2027-02-28T{time}\"",
-    "\"edges_ms\":[{edges.join(",")}]",
-    "\"counts\":{@counts}",
+test "a key is forgotten a day after its first use" {
+  with_server(() => {
+    expect_accepted(post_under_key(eight))
+    wait(day - 1s)
+    expect_accepted(post_under_key(eight))
+    expect_counted(7)
+
+    wait(2s)
+    expect_accepted(post_under_key(eight))
+    expect_counted(14)
+  })
+}
+
+test "a post and its retries at the same time are counted once" {
+  with_server(() => {
+    replies = simulate(only: [], () => tasks.map_index(3, _ => post_under_key(eight)))
+    for reply in replies { expect_accepted(reply) }
+    expect_counted(7)
+  })
+}
+
+test "a refused post doesn't use up its key, and another can't reuse one that's taken" {
+  with_server(() => {
+    expect post_under_key(eight, "[3]").status() == 400
+    expect_accepted(post_under_key(eight))
+    reused = post_under_key(eight, "[1,1]")
+    expect reused.status() == 409 and reused.text_at("error") == "key_reused"
+    expect_counted(7)
+  })
+}
+
+test "from another address, a retry is refused, and a different post may use the key" {
+  with_proxied_server(() => {
+    expect_accepted(post_from("10.0.0.1", "[3,4]"))
+    expect_accepted(post_from("10.0.0.2", "[4,3]"))
+    expect_unsure(post_from("10.0.0.3", "[3,4]"))
+    expect_accepted(post_from("10.0.0.1", "[3,4]"))
+    expect_counted(14)
+  })
+}
+
+fn post_from(address: Str, counts: Str) -> Reply {
+  send_from(address, "a-1", histogram_json("a", eight, "[10]", counts))
+}
+
+fn expect_unsure(reply: Reply) {
+  expect reply.status() == 409 and reply.text_at("error") == "unsure"
+  expect reply.header("x-key-conflict") == "unsure"
+}
+
+// Returns six ways to write one post of 3 requests, for 10:00 on that date.
+fn spellings(date: Str) -> List<Text> {
+  minute = "{date}T10:00:00Z"
+  plain = histogram_json("r", minute, "[100,500]", "[2,0,1]")
+  [
+    plain,
+    plain.replace(",", ", "),
+    "\{\"counts\":[2,0,1],\"edges_ms\":[100,500],\"minute\":\"{minute}\",\"server\":\"r\"}",
+    "{plain}\n",
+    plain.replace("100,", "100.0,"),
+    plain.replace("10:00:00Z", "11:00:00+01:00"),
   ]
-
-  if spelling == :reversed { fields.reverse() }
-  "\{{fields.join(if spelling == :spaced { " ,\n" } else { "," })}}"
 }
 
-data Sent { sender: Sender, key: Key?, post: Post, spelling: Spelling }
-type Action = send(Sent) | wait_hours | crash
-type Actions = List<Action> where it.size <= 30
-
-data Counted { sent: Sent, hour: Int }
-data Model { counted: List<Counted> = [], hour: Int = 0 }
-
-type Outcome = counted | repeated | key_reused | unsure
-
-fn Model.outcome(self, sent: Sent) -> Outcome {
-  if sent.key is none { return :counted }
-  under_key = @counted.filter(it => it.sent.key == sent.key and @hour - it.hour < 24)
-  if under_key.first_where(it => it.sent.sender == sent.sender) is some(own) {
-    return if own.sent == sent { :repeated } else { :key_reused }
-  }
-
-  if under_key.any(it => it.sent.post == sent.post) { :unsure } else { :counted }
-}
-
-fn Model.send(edit self, sent: Sent) {
-  address = "10.0.{Int(sent.sender)}.1"
-  reply = send_from(address, sent.key.map(key => key.name), sent.post.written(sent.spelling))
-  outcome = @outcome(sent)
-  if outcome is :counted | :repeated {
-    expect reply.status() == 201
-  } else {
-    expect reply.status() == 409 and reply.text_at("error") == outcome.name
-  }
-
-  if outcome == :counted { @counted.push(Counted { sent, hour: @hour }) }
-}
-
-data Reported { requests: Int }
-data Servers is Json { servers: List<Reported> }
-
-fn Model.act(edit self, action: Action) {
-  match action {
-    :send(sent) => @send(sent)
-    :wait_hours => {
-      wait(13h)
-      @hour += 13
-    }
-    :crash => restart(:power_cut)
-  }
-
-  reported = json.decode<Servers>(get("/servers").body).servers
-  expect reported.sum(it => it.requests) == @counted.sum(it => it.sent.post.counts.sum())
-}
-
-test "a post counts unless it has been counted under its key within a day" (actions: Actions) {
+test "a retry from another address is refused however it's written" {
+  stop = each(Stop.stays_up, Stop.killed)
+  (date, folds) = each(("2027-02-28", false), ("2026-11-21", true))
+  bodies = spellings(date)
   with_proxied_server(() => {
-    var model = Model {}
-    for action in actions { model.act(action) }
+    expect send_from("10.0.0.1", "r-1000", bodies[0]).status() == 201
+    wait(2m)
+    expect is_folded("{date}T10:00:00Z", "{date}T10:01:00Z") == folds
+    restart(stop)
+    for n in 1..bodies.size { expect_unsure(send_from("10.0.1.{n}", "r-1000", bodies[n])) }
+    expect_counted(3)
   })
 }
 
-// Short lists seldom have a retry, so this has one of each kind, before and after the day ends.
-test "any second post is told apart from a retry" {
-  set_time_limit(120s)
-
-  (sender, post, spelling) =
-    (each(Sender.first, Sender.standby), each(Post.all), each(Spelling.all))
+test "a post that several addresses write differently and send at once is counted once" {
+  bodies = spellings("2027-02-28")
   with_proxied_server(() => {
-    var model = Model {}
-    model.act(:send(Sent { sender: :first, key: :one, post: :usual, spelling: :plain }))
-    for _ in 0..3 {
-      model.act(:send(Sent { sender, key: :one, post, spelling }))
-      model.act(:send(Sent { sender: :third, key: :one, post, spelling: :spaced }))
-      model.act(:wait_hours)
+    replies = simulate(only: [], () => {
+      tasks.map_index(bodies.size, n => send_from("10.0.1.{n}", "r-1000", bodies[n]))
+    })
+
+    expect replies.map(reply => reply.status()).sorted() == [201, 409, 409, 409, 409, 409]
+    expect_counted(3)
+  })
+}
+
+test "another post under the key counts, and so does the same post under another key or none" {
+  first = spellings("2027-02-28")[0]
+  with_proxied_server(() => {
+    expect send_from("10.0.0.1", "r-1000", first).status() == 201
+    expect send_from("10.0.0.2", "r-1000", first.replace(`"r"`, `"q"`)).status() == 201
+    expect send_from("10.0.0.3", "r-1000", first.replace("2,0,1", "1,0,0")).status() == 201
+    expect send_from("10.0.0.1", "r-1001", first).status() == 201
+    expect send_from("10.0.0.1", none, first).status() == 201
+
+    expect send_from("10.0.0.1", "r-1000", first).status() == 201
+    reused = send_from("10.0.0.1", "r-1000", first.replace("2,0,1", "9,0,0"))
+    expect reused.status() == 409 and reused.text_at("error") == "key_reused"
+    expect get("/servers").json_at("servers")
+      == `[{"name":"q","requests":3},{"name":"r","requests":10}]`
+  })
+}
+
+test "whatever fails, a retry is counted once, and outlasts a power loss" {
+  with_server(() => {
+    _ = simulate(() => post_under_key(eight))
+    expect_accepted(post_under_key(eight))
+    restart(:power_cut)
+    expect_counted(7)
+  })
+}
+
+test "whatever fails as a late post is saved and folded, its retry is counted once" {
+  minute = "2020-01-01T00:00:00Z"
+  with_server(() => {
+    simulate(() => {
+      _ = post_under_key(minute)
+      wait(200ms)
+    })
+
+    expect_accepted(post_under_key(minute))
+    expect becomes_true(5m, () => is_folded(minute, "2020-01-01T01:00:00Z"))
+    restart(:power_cut)
+    expect_counted(7)
+  })
+}
+
+type Damage = removed | cut_short | first_byte_changed
+
+test "a retry adds nothing after the library's file of repeats is damaged" {
+  damage = each(Damage.all)
+  path = "data/state.repeats"
+  with_server(() => {
+    expect_accepted(post_under_key(eight))
+    send_sigterm()
+    saved = read_file_bytes(path) else panic("the server saves that file")
+    match damage {
+      :removed => remove_file(path)
+      :cut_short => write_file(path, saved[..10])
+      :first_byte_changed => write_file(path, [~saved[0]] + saved[1..])
     }
+
+    start([])
+    expect_unsure(post_under_key(eight))
+    expect_counted(7)
+
+    // Nothing else is turned away on that account.
+    expect_accepted(post_under_key(eight, "[4,3]"))
+    expect_counted(14)
+  })
+}
+
+// The last build without `keyed_posts` saved these at 15:44 on 2027-01-08. It had been sent what
+// `post_under_key(eight)` sends, from a real address and not a scene's.
+const old_files = embed "before_retries/"
+
+test "a key that an older build saved still stops an exact copy" {
+  with_old_data(old_files, days_earlier: 51, () => {
+    expect_unsure(post_under_key(eight))
+    expect_counted(7)
+    expect_accepted(post_under_key(eight, "[4,3]"))
+    expect_counted(14)
   })
 }
 
