@@ -100,11 +100,11 @@ src/honesty.stet, src/history.stet, src/hidden.stet and src/recut.stet state the
 
 ## What's only tested
 - The routes, with their JSON, the servers that they name, the list and total of `/gaps`, and the counting and ranking of advice. src/model.tests works out each answer about a period from a plain list of true requests, for several groups, percentiles, targets, windows and rosters, through folds and power losses.
-- That a question with an unknown name is refused, in src/queries.tests.
+- That a question with an unknown name is refused, in src/questions.tests.
 - That folds happen when they're due.
 - That no closer bounds or firmer verdict would follow from the buckets, and that an edge which `may_settle` a verdict really could. These are compared with every placement of a few requests, including hidden ones, under each small `min_requests`.
 - Taking the advice on the real server, on both sides of the limit on buckets, in src/advice.tests.
-- That an accepted histogram outlasts a crash, and that a retry within a day isn't counted twice, through restarts, folds and faults. src/retries.tests compares that with a model, for several addresses, keys and spellings, and test/damage.py tries it with each data file damaged.
+- That an accepted histogram outlasts a crash, and that a retry within a day isn't counted twice, through restarts, folds and faults. src/retries_model.tests compares that with a model, for several addresses, keys and spellings, and test/damage.py tries it with each data file damaged.
 - That a question asked during a fold counts each request once, in src/folding.tests and test/folding.py.
 - Which roster entries are refused, and that the roster and the posted minutes outlast a crash.
 - Which values of `min_requests` are refused, that it outlasts a crash, and that it changes only verdicts and advice, in src/quiet.tests.

@@ -1,8 +1,55 @@
-// Takes the advice: posts the same requests with the advised edge, and looks at the verdict.
+// Examples of advice, on the real server.
 import server/scenarios { day, wait }
-import ./scenes { between, get, post_durations, restart, set_target, verdicts, with_server }
+import ./scenes {
+  between, eight, get, morning, post, post_durations, restart, set_target, verdicts, with_server,
+}
 
 with scenarios
+
+test "advice ranks the edges, and names the servers that lack them" {
+  with_server(() => {
+    _ = set_target("median", "50", "200")
+    _ = set_target("p90", "90", "300")
+    _ = set_target("p99", "99", "300")
+    _ = post("coarse", eight, "[100, 500]", "[0,100,0]")
+    _ = post("fine", eight, "[200, 300]", "[1,1,0]")
+    _ = post("harmless", "2027-03-01T07:00:00Z", "[100, 500]", "[1000,1,0]")
+    expect get("/advice?{morning}&per=hour").body
+      == `{"undecided":3,"edges":[`
+        + `{"edge_ms":300,"settles":2,"may_settle":0,"targets":["p90","p99"],"servers":["coarse"]},`
+        + `{"edge_ms":200,"settles":1,"may_settle":0,"targets":["median"],"servers":["coarse"]}]}`
+  })
+}
+
+test "advice promises nothing if borderline requests could tip the verdict" {
+  with_server(() => {
+    _ = set_target("median", "50", "200")
+    _ = post("a", eight, "[100, 500]", "[0,10,0]")
+    _ = post("b", "2027-03-01T08:01:00Z", "[200]", "[1,1]")
+    expect get("/advice?{between("08:00:00", "08:01:30")}").json_at("edges")
+      == `[{"edge_ms":200,"settles":0,"may_settle":1,"targets":["median"],"servers":["a"]}]`
+    expect get("/advice?{between("08:00:00", "08:00:30")}").body == `{"undecided":1,"edges":[]}`
+  })
+}
+
+test "an edge that's sure to settle more verdicts comes first, even if the period cuts a slot" {
+  with_server(() => {
+    _ = set_target("median", "50", "200", `["b"]`)
+    _ = set_target("p99", "99", "300", `["a"]`)
+    _ = set_target("slowest", "100", "300", `["a"]`)
+    _ = post("b", eight, "[100, 500]", "[0,1,0]")
+
+    // One request decides both of a's targets, whichever of the fast ones were in the period.
+    _ = post("a", eight, "[100, 500]", "[10,1,0]")
+    _ = post("a", "2027-03-01T08:01:00Z", "[100, 500]", "[10,0,0]")
+    expect get("/advice?{between("08:00:00", "08:01:30")}").json_at("edges")
+      == `[{"edge_ms":300,"settles":2,"may_settle":0,"targets":["p99","slowest"],"servers":["a"]},`
+        + `{"edge_ms":200,"settles":1,"may_settle":0,"targets":["median"],"servers":["b"]}]`
+  })
+}
+
+// The rest take the advice: they post the same requests with the advised edge, and look at the
+// verdict.
 
 // What a program posts for one minute, in milliseconds.
 data Minute { edges: List<Int>, durations: List<Int> }

@@ -1,9 +1,83 @@
-// Questions and posts that arrive while a fold is under way.
+// When folds happen and what they keep, and then what may arrive while one is under way.
 import tasks
 import server/scenarios { day, move_clock, set_disk_fault, wait }
-import ./scenes { between, get, post, requests_between, set_entry, set_target, with_server }
+import ./scenes {
+  between, eight, get, morning, post, requests_between, set_entry, set_target, verdicts,
+  with_server,
+}
 
 with scenarios
+
+const whole_day = "/histogram?server=*&from=2027-03-01T00:00:00Z&to=2027-03-02T00:00:00Z"
+
+fn post_three_minutes() {
+  _ = post("a", eight, "[10]", "[1,0]")
+  _ = post("a", "2027-03-01T08:59:00Z", "[20]", "[0,2]")
+  _ = post("a", "2027-03-01T09:00:00Z", "[10]", "[4,0]")
+}
+
+test "minutes fold into hours after 2 days, and hours into days after 60" {
+  with_server(() => {
+    post_three_minutes()
+    unfolded = get(whole_day).body
+    wait(2 * day - 5m)
+    expect requests_between("08:00:00", "08:01:00") == (1, 1)
+
+    wait(10m)
+    expect requests_between("08:00:00", "08:01:00") == (0, 3)
+    expect requests_between("08:00:00", "09:01:00") == (7, 7)
+
+    wait(58 * day + 14h + 50m)
+    expect requests_between("08:00:00", "09:00:00") == (3, 3)
+
+    wait(10m)
+    expect requests_between("08:00:00", "09:00:00") == (0, 7)
+    expect get(whole_day).body == unfolded
+  })
+}
+
+test "a late histogram joins the day that has already been folded" {
+  with_server(() => {
+    for minute in ["1969-12-31T00:00:00Z", "1969-12-31T23:59:00Z"] {
+      expect post("a", minute, "[10]", "[1,2]").status() == 201
+      wait(2m)
+    }
+
+    path = "/histogram?server=a&from=1969-12-31T00:00:00Z"
+    expect get("{path}&to=1970-01-01T00:00:00Z").int_at("requests.at_least") == 6
+    expect get("{path}&to=1969-12-31T12:00:00Z").json_at("requests") == `{"at_least":0,"at_most":6}`
+  })
+}
+
+test "a folded hour decides nothing about its minutes alone" {
+  with_server(() => {
+    _ = set_target("all", "50", "10")
+    post_three_minutes()
+    query = "{between("08:58:00", "09:00:30")}&per=minute"
+    expect verdicts(query) == "no_requests missed undecided"
+    wait(2 * day + 5m)
+    expect verdicts(query) == "undecided undecided undecided"
+    expect verdicts("{between("08:00:00", "10:00:00")}&per=hour") == "missed met"
+
+    // Even with both of the slow requests from before 09:00, most were fast.
+    expect verdicts(between("08:30:00", "10:00:00")) == "met"
+  })
+}
+
+test "whatever fails while minutes are folded, each request is kept once, and its minute stays posted" {
+  with_server(() => {
+    post_three_minutes()
+    unfolded = get(whole_day).body
+    wait(2 * day - 1m)
+    simulate(() => wait(2m))
+    wait(5m)
+    expect get(whole_day).body == unfolded
+    expect requests_between("08:00:00", "08:01:00") == (0, 3)
+
+    _ = set_entry("a", 1, [`{"from":"2027-03-01T08:00:00Z","to":"2027-03-01T09:01:00Z"}`])
+    expect get("/gaps?{morning}&server=a").int_at("silent_minutes") == 58
+  })
+}
 
 // Posts 4 requests for each of these minutes after 08:00, which are due to fold in 2 days.
 fn post_minutes(minutes: Int) {

@@ -1,6 +1,9 @@
-// Which names a question's query may have.
+// What a question's query may and must have.
 import server/scenarios { served_routes }
-import ./scenes { during, expect_refused, get, post, set_target, verdicts, with_server, yesterday }
+import ./scenes {
+  between, during, eight, expect_refused, get, morning, post, set_target, verdicts, with_server,
+  yesterday,
+}
 
 with scenarios
 
@@ -13,6 +16,27 @@ fn with_api(scene: fn()) {
     _ = post("api-2", yesterday("10:00"), "[100,500]", "[0,0,100]")
     _ = set_target("api", "90", "300", `["api-*"]`)
     scene()
+  })
+}
+
+test "a question needs a period and a group" {
+  with_server(() => {
+    expect_refused(get("/histogram?{morning}"), "server")
+    expect_refused(get("/histogram?{morning}&server=a**"), "server")
+    expect_refused(get("/histogram?server=a&{between("08:00:00", "08:00:00")}"), "to")
+  })
+}
+
+test "the largest group can be asked about, however much of it is percent-encoded" {
+  prefix = each("fd00:1:2:3:4:5:6", ":".repeat(16))
+  names = List.filled_by(1000, n => "{prefix}{n.zero_pad(4)}")
+  group = names.map(name => "&server={name.percent_encode()}").join("")
+  with_server(() => {
+    _ = post(names[999], eight, "[10]", "[1,2]")
+    for path in ["/histogram?{morning}", "/percentiles?{morning}{"&p=99.9999".repeat(100)}"] {
+      reply = get(path + group)
+      expect reply.status() == 200 and reply.int_at("requests.at_least") == 3
+    }
   })
 }
 
