@@ -156,6 +156,26 @@ test "a verdict stands only if the hidden requests are too few to change it" {
   })
 }
 
+test "max_per_minute is trusted over the server's own posts, and its outage goes with its entry" {
+  with_server(() => {
+    _ = set_target("api", "90", "300", `["api-*"]`)
+    _ = post("api-1", yesterday("10:00"), "[100,500]", "[5000,0,0]")
+    _ = set_entry("api-1", 100, [span("10:00", "10:02")])
+    expect_two_minutes("met", at_most: 5100, silent: 1)
+    _ = set_entry("api-1", 5000, [span("10:00", "10:02")])
+    expect_two_minutes("undecided", at_most: 10_000, silent: 1)
+    expect anonymous().delete("/roster/api-1").status() == 204
+    expect_two_minutes("met", at_most: 5000, silent: 0)
+  })
+}
+
+fn expect_two_minutes(verdict: Str, at_most: Int, silent: Int) {
+  reply = get("/verdicts?{during("10:00", "10:02")}")
+  expect reply.text_at("verdicts.0.verdict") == verdict
+  expect reply.json_at("verdicts.0.requests") == "\{\"at_least\":5000,\"at_most\":{at_most}}"
+  expect reply.int_at("verdicts.0.silent_minutes") == silent
+}
+
 test "advice never promises to settle a window with silence" {
   path = "/advice?{that_period}&target=mid"
   names = `"targets":["mid"],"servers":["web-1","web-2"]}]}`

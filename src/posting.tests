@@ -1,7 +1,7 @@
 // Examples of posts, on the real server.
 import tasks
-import server/scenarios
-import ./scenes { count_of, eight, expect_refused, post, with_server }
+import server/scenarios { anonymous }
+import ./scenes { count_of, eight, expect_refused, get, histogram_json, post, with_server }
 
 with scenarios
 
@@ -24,6 +24,16 @@ test "a malformed histogram is refused" {
     expect_refused(post("a", eight, "[1]", "[1]"), "counts")
     expect_refused(post("a", eight, "[1]", "[1,-1]"), "counts[1]")
     expect_refused(post("a", eight, "[1]", "[1,1000000001]"), "counts[1]")
+  })
+}
+
+test "a post with too many edges or an unknown field is refused, and adds nothing" {
+  (edges, counts) = (List.filled_by(1001, n => n), List.filled(1002, 1))
+  with_sum = histogram_json("a", eight, "[100,500]", "[3,0,1]").replace("}", `,"sum":9}`)
+  with_server(() => {
+    expect_refused(post("a", eight, "{edges}", "{counts}"), "edges_ms")
+    expect_refused(anonymous().post("/histograms", with_sum), "sum")
+    expect get("/servers").json_at("servers") == "[]"
   })
 }
 

@@ -100,6 +100,14 @@ test "a min_requests that's out of range or not whole is refused, and changes no
   })
 }
 
+test "a min_requests may have a decimal point, but not an exponent" {
+  with_server(() => {
+    expect set_api("10.0").status() == 201
+    expect_refused(set_api("2e1"), "min_requests")
+    expect get("/targets").json_at("targets.0.min_requests") == "10"
+  })
+}
+
 test "the requests of all of a target's servers count together" {
   with_quiet_server(() => {
     _ = post("api-2", yesterday("10:00"), "[100,500]", "[6,0,1]")
@@ -118,6 +126,23 @@ test "a quiet minute's requests count in a longer window, through a fold and a p
     restart(:power_cut)
     expect first_verdict(each_minute) == ("undecided", (0, 52), (0, 49))  // It has been folded.
     expect first_verdict(that_hour) == (verdict, (52, 52), (41, 49))
+  })
+}
+
+test "`per` cuts in UTC, so both parts of a busy local day may be quiet" {
+  local_day = "from=2027-02-28T00:00:00%2B01:00&to=2027-03-01T00:00:00%2B01:00"
+  with_server(() => {
+    _ = set_api("10")
+    for minute in ["2027-02-27T23:30:00Z", yesterday("12:00")] {
+      _ = post("api-1", minute, "[100,500]", "[0,0,6]")
+    }
+
+    expect first_verdict(local_day) == ("missed", (12, 12), (0, 0))
+    expect verdicts("{local_day}&per=day") == "met met"
+    by_day = get("/verdicts?{local_day}&per=day")
+    for at in 0..2 {
+      expect by_day.json_at("verdicts.{at}.requests") == `{"at_least":6,"at_most":6}`
+    }
   })
 }
 

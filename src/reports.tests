@@ -1,6 +1,8 @@
 // Examples of merged histograms and percentiles, on the real server.
 import server/scenarios
-import ./scenes { between, count_of, eight, expect_refused, get, morning, post, with_server }
+import ./scenes {
+  between, count_of, eight, expect_refused, get, morning, post, with_server, yesterday,
+}
 
 with scenarios
 
@@ -42,6 +44,15 @@ test "a minute that the period cuts is borderline, and one that it only touches 
   })
 }
 
+test "a time is read to the microsecond" {
+  (from, at_least) = each(("10:00:00.0000009", 4), ("10:00:00.000001", 0))
+  with_server(() => {
+    _ = post("a", yesterday("10:00"), "[100,500]", "[3,0,1]")
+    reply = get("/histogram?server=a&from=2027-02-28T{from}Z&to={yesterday("10:01")}")
+    expect reply.int_at("requests.at_least") == at_least and reply.int_at("requests.at_most") == 4
+  })
+}
+
 test "percentiles are bounded across mismatched edges" {
   with_server(() => {
     _ = post("web-1", eight, "[100, 500]", "[80, 10, 0]")
@@ -52,7 +63,7 @@ test "percentiles are bounded across mismatched edges" {
         + `{"percentile":99.9,"above_ms":250.5,"up_to_ms":null}]`
 
     expect get("/percentiles?{morning}&server=db&p=50").json_at("percentiles") == "[]"
-    bad = each("", "&p=0", "&p=100.1", "&p=99.99999")
+    bad = each("", "&p=0", "&p=100.1", "&p=99.99999", "&p=50".repeat(101))
     expect_refused(get("/percentiles?{morning}&server=*{bad}"), "p")
   })
 }

@@ -6,7 +6,7 @@ import server/scenarios {
 }
 import ./scenes {
   Stop, eight, get, histogram_json, restart, send_from, with_old_data, with_proxied_server,
-  with_server,
+  with_server, yesterday,
 }
 
 with scenarios
@@ -155,6 +155,15 @@ test "another post under the key counts, and so does the same post under another
     expect reused.status() == 409 and reused.text_at("error") == "key_reused"
     expect get("/servers").json_at("servers")
       == `[{"name":"q","requests":3},{"name":"r","requests":10}]`
+  })
+}
+
+test "a key's case matters, and how a count is written doesn't" {
+  body = histogram_json("a", yesterday("10:00"), "[100,500]", "[3,0,1]")
+  with_proxied_server(() => {
+    for key in ["k", "K"] { expect send_from("10.0.0.1", key, body).status() == 201 }
+    expect_unsure(send_from("10.0.0.2", "k", body.replace("[3,", "[3.0,")))
+    expect_counted(8)
   })
 }
 
