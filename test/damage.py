@@ -1,14 +1,12 @@
 #!/usr/bin/env python3
 # Damages each file that the built server saved, in several ways, and then retries a post. The
 # server has to refuse to start and say why, or else count that post once.
-import http.client
-import json
 import os
 import shutil
 import subprocess
 from pathlib import Path
 
-POST = {"server": "r", "minute": "2200-01-01T10:00:00Z", "edges_ms": [100, 500], "counts": [2, 0, 1]}
+from harness import FUTURE, DidNotStart, get, post, running_server
 
 DAMAGES = {
     "removed": lambda path: path.unlink(),
@@ -26,33 +24,17 @@ def flip(path, at):
     path.write_bytes(contents)
 
 
-def call(method, path, body=None):
-    connection = http.client.HTTPConnection("127.0.0.1", int(os.environ["PORT"]), timeout=60)
-    headers = {"content-type": "application/json", "idempotency-key": "r-1000"} if body else {}
-    connection.request(method, path, body and json.dumps(body), headers)
-    reply = connection.getresponse()
-    answer = json.loads(reply.read())
-    connection.close()
-    return answer
-
-
 # Returns the servers' counts after the post, or None if the server refused to start.
 def post_to(folder):
-    env = {**os.environ, "DATA": folder}
-    pipe = subprocess.PIPE
-    server = subprocess.Popen([os.environ["PROGRAM"]], env=env, stdout=pipe, stderr=pipe)
     try:
-        if not server.stdout.readline():
-            assert server.wait(30) != 0 and server.stderr.read(), "it stopped without saying why"
-            return None
-
-        call("POST", "/histograms", POST)
-        servers = call("GET", "/servers")["servers"]
-        server.terminate()
-        assert server.wait(30) == 0, "the server didn't stop cleanly"
-        return servers
-    finally:
-        server.kill()
+        with running_server(folder, stderr=subprocess.PIPE) as server:
+            post("r", FUTURE.minute(600), [100, 500], [2, 0, 1], status=[201, 409], key="r-1000")
+            servers = get("/servers")["servers"]
+            server.stop_cleanly()
+            return servers
+    except DidNotStart as refusal:
+        assert refusal.exit_code != 0 and refusal.log, "it stopped without saying why"
+        return None
 
 
 ONCE = [{"name": "r", "requests": 3}]
