@@ -114,7 +114,7 @@ src/honesty.stet, src/history.stet, src/hidden.stet and src/recut.stet state the
 - That targets get the same verdicts and advice together as alone, in src/overlap.tests, and that overlapping groups cost about as much as identical ones, in test/overlap.py and slow/overlap.py.
 - That targets on one group share the cost of reading it, and that a merge costs about the same wherever its new buckets go, in test/cost.py.
 
-The scripts in slow/ take minutes, so they are run by hand. slow/fleet.py says how.
+The scripts in slow/ take minutes, so they are run by hand. test/harness.py says how.
 
 ## Speed
 On four cores, it took 19,000 posts a second, and a post with a key costs more. A question gets 503 or 504 if it takes over 30 s. It may get 503 sooner if the server is overloaded or is tidying its files, and can then be asked again. These were about one day that hadn't been folded:

@@ -1,15 +1,16 @@
 #!/usr/bin/env python3
 # Judges targets whose groups overlap, on a day of 300 servers and then on 100,000 retired ones.
-import json
+import sys
 import time
 from datetime import datetime, timedelta, timezone
+from pathlib import Path
 
-from fleet import ask, minute, new_server, period, post_each, set_target
+sys.path.insert(0, str(Path(__file__).parent.parent / "test"))
+from harness import FUTURE, exactly, get, post_each, running_server, seconds_to_answer, set_target
 
 
 def best_of_three(path):
-    tries = [ask(path) for _ in range(3)]
-    return json.loads(tries[0][0]), min(seconds for _, seconds in tries)
+    return min(seconds_to_answer(path) for _ in range(3))
 
 
 # Returns the verdicts by target, and the advice.
@@ -18,20 +19,17 @@ def judge(count, pattern, query):
     for n in range(count):
         set_target(f"t{n}", 90, 300, [pattern])
 
-    same = [best_of_three(path)[1] for path in paths]
+    same = [best_of_three(path) for path in paths]
     for n in range(count):
-        set_target(f"t{n}", 90, 300, [pattern, f"db{n}"])
+        set_target(f"t{n}", 90, 300, [pattern, f"db{n}"], status=200)
 
-    answers, overlapping = zip(*[best_of_three(path) for path in paths])
-    for path, plain, seconds in zip(paths, same, overlapping):
+    for path, plain in zip(paths, same):
+        seconds = best_of_three(path)
         print(f"{path} on {pattern} took {seconds:.1f} s, and {plain:.1f} s with the same lists")
         assert seconds < 3 * plain
 
-    return {it["target"]: it for it in answers[0]["verdicts"]}, answers[1]
-
-
-def exactly(count):
-    return {"at_least": count, "at_most": count}
+    verdicts, advice = [get(path) for path in paths]
+    return {it["target"]: it for it in verdicts["verdicts"]}, advice
 
 
 def expect_settled(advice, targets, servers):
@@ -40,12 +38,12 @@ def expect_settled(advice, targets, servers):
     assert advice == {"undecided": len(targets), "edges": [edge]}
 
 
-with new_server():
+with running_server():
     web = [f"web-{n}" for n in range(300)]
-    post_each(web, [minute(n) for n in range(1440)])
-    post_each(["db0"], [minute(0)], counts=[0, 0, 10_000_000])
-    post_each(["db1"], [minute(0)], counts=[10_000_000, 0, 0])
-    verdicts, advice = judge(60, "web-*", period(1440))
+    post_each(web, FUTURE.first(1440))
+    post_each(["db0"], FUTURE.first(1), counts=[0, 0, 10_000_000])
+    post_each(["db1"], FUTURE.first(1), counts=[10_000_000, 0, 0])
+    verdicts, advice = judge(60, "web-*", FUTURE.period(1440))
     for name, verdict in [("t0", "missed"), ("t1", "met")]:
         found = verdicts.pop(name)
         assert (found["verdict"], found["requests"]) == (verdict, exactly(49_312_000))
@@ -57,12 +55,12 @@ with new_server():
 
     expect_settled(advice, verdicts, web)
 
-with new_server():
+with running_server():
     long_ago = datetime.now(timezone.utc) - timedelta(days=210)
     post_each([f"api-old{n}" for n in range(100_000)], [f"{long_ago:%Y-%m-%d}T10:00:00Z"])
     current = [f"api-{n}" for n in range(10)]
-    post_each(current, [minute(0)])
+    post_each(current, FUTURE.first(1))
     time.sleep(60)  # for the folds, which would slow some of the questions
-    verdicts, advice = judge(20, "api-*", period(1))
+    verdicts, advice = judge(20, "api-*", FUTURE.period(1))
     assert [(it["verdict"], it["requests"]) for it in verdicts.values()] == [("undecided", exactly(910))] * 20
     expect_settled(advice, verdicts, current)
