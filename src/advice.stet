@@ -1,7 +1,8 @@
 // Works out which extra bucket edge would settle the most undecided verdicts.
-import ./calendar { Windows }
+import ./calendar { Windows, overlapped, whole }
+import ./groups { Groups, Member }
 import ./histogram { Edge }
-import ./review { Goal, Targets, Wanted }
+import ./review { Goal, Targets }
 import ./state { State }
 
 pub data Suggestion {
@@ -37,10 +38,38 @@ pub fn advise(state: State, targets: Targets, windows: Windows, now: Moment) -> 
     }
   }
 
-  for edge, servers in review.straddling_servers(state, targets.groups, wanted, windows) {
+  for edge, servers in straddling_servers(state, targets.groups, wanted, windows) {
     by_edge[edge].servers = servers
   }
 
   suggestions = by_edge.values().sorted_by(it => (-it.settles, -it.may_settle, it.edge))
   Advice { undecided, suggestions }
+}
+
+// A limit that an edge is wanted at, and the windows that it's wanted for.
+data Wanted { edge: Edge, in_window: List<Bool> }
+
+// Returns the servers that have requests straddling each edge, in a window where it's wanted for
+// one of their groups.
+fn straddling_servers(
+  state: State,
+  groups: Groups,
+  by_group: [List<Wanted>],
+  windows: Windows,
+) -> Map<Edge, List<Text>> {
+  var by_edge = Map<Edge, List<Text>>(), member = Member(groups)
+  patterns = groups.patterns_of(at => not by_group[at].is_empty())
+  _ = state.scan(patterns, whole(windows), (server, slot, histogram) => {
+    member.turn_to(server)
+    (first, end) = overlapped(windows, slot)
+    for at in member.positions {
+      for wanted in by_group[at] {
+        edit servers = by_edge.get_or_insert(wanted.edge, [])
+        if servers.last() == server or histogram.tally(wanted.edge).unsure == 0 { continue }
+        if wanted.in_window[first..end].has(true) { servers.push(server) }
+      }
+    }
+  })
+
+  by_edge
 }

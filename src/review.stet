@@ -207,31 +207,3 @@ fn add_evidence(
     if may_lose_edge { sum.may_lose_edge = true }
   }
 }
-
-// A limit that an edge is wanted at, and the windows that it's wanted for.
-pub data Wanted { edge: Edge, in_window: List<Bool> }
-
-// Returns the servers that have requests straddling each edge, in a window where it's wanted for
-// one of their groups.
-pub fn straddling_servers(
-  state: State,
-  groups: Groups,
-  by_group: [List<Wanted>],
-  windows: Windows,
-) -> Map<Edge, List<Text>> {
-  var by_edge = Map<Edge, List<Text>>(), member = Member(groups)
-  patterns = groups.patterns_of(at => not by_group[at].is_empty())
-  _ = state.scan(patterns, whole(windows), (server, slot, histogram) => {
-    member.turn_to(server)
-    (first, end) = overlapped(windows, slot)
-    for at in member.positions {
-      for wanted in by_group[at] {
-        edit servers = by_edge.get_or_insert(wanted.edge, [])
-        if servers.last() == server or histogram.tally(wanted.edge).unsure == 0 { continue }
-        if wanted.in_window[first..end].has(true) { servers.push(server) }
-      }
-    }
-  })
-
-  by_edge
-}
