@@ -1,8 +1,8 @@
 // Works out which extra bucket edge would settle the most undecided verdicts.
 import ./calendar { Windows, overlapped, whole }
+import ./gathering { Goal, GroupedGoals }
 import ./groups { Groups, Member }
 import ./histogram { Edge }
-import ./review { Goal, Targets }
 import ./state { State }
 
 pub data Suggestion {
@@ -16,29 +16,30 @@ pub data Suggestion {
 // The best suggestion is first.
 pub data Advice { undecided: Int, suggestions: List<Suggestion> }
 
-pub fn advise(state: State, targets: Targets, windows: Windows, now: Moment) -> Advice {
+pub fn advise(state: State, goals: GroupedGoals, windows: Windows, now: Moment) -> Advice {
   claim State.scan.calls.size <= 2  // however many groups there are
 
   var undecided = 0, by_edge = Map<Edge, Suggestion>()
-  var wanted = List.filled(targets.goals.size, List<Wanted>())
-  for group, found in review.evidence_by_window(state, targets, windows, now).by_group {
-    for at, by_window in found.by_goal {
-      Goal { name, percentile, limit, min_requests } = targets.goals[group][at]
-      undecided += by_window.count(
-        evidence => evidence.verdict(percentile, min_requests) == :undecided
-      )
-      effects = by_window.map(evidence => evidence.edge_effect(percentile, min_requests))
+  var wanted_by_group = List<List<Wanted>>()
+  for group in gathering.evidence_by_group(state, goals, windows, now).by_group {
+    var wanted = List<Wanted>()
+    for found in group.by_goal {
+      Goal { name, percentile, limit, min_requests } = found.goal
+      undecided += found.by_window.count(it => it.verdict(percentile, min_requests) == :undecided)
+      effects = found.by_window.map(it => it.edge_effect(percentile, min_requests))
       if effects.all(effect => effect == :no_help) { continue }
-      wanted[group].push(Wanted { edge: limit, in_window: effects.map(it => it != :no_help) })
+      wanted.push(Wanted { edge: limit, in_window: effects.map(it => it != :no_help) })
 
       edit suggestion = by_edge.get_or_insert(limit, Suggestion { edge: limit })
       suggestion.settles += effects.count(effect => effect == :settles)
       suggestion.may_settle += effects.count(effect => effect == :may_settle)
       suggestion.targets.push(name)
     }
+
+    wanted_by_group.push(wanted)
   }
 
-  for edge, servers in straddling_servers(state, targets.groups, wanted, windows) {
+  for edge, servers in straddling_servers(state, goals.groups, wanted_by_group, windows) {
     by_edge[edge].servers = servers
   }
 

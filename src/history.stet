@@ -2,7 +2,7 @@
 // answers. None of this is built into the program.
 //
 // A new store is true of no requests, and each kind of change that `State.follows` allows keeps it
-// true. The last two lemmas start from what `gather` and `evidence_by_window` claim. They also
+// true. The last two lemmas start from what `gather` and `evidence_by_group` claim. They also
 // take the durations of any hidden requests, which hidden.stet shows that there's room for.
 part proofs/history
 

@@ -4,7 +4,6 @@ import server/http { Anyone, Request, Response }
 import server/verbs { Verbs }
 import ./calendar { Period }
 import ./evidence { Percent }
-import ./groups { Groups }
 import ./histogram { Count, Histogram }
 import ./inputs
 import ./numbers
@@ -12,7 +11,7 @@ import ./names { Group, Pattern }
 import ./questions
 import ./rows { is_sample_of }
 import ./sample { Sample }
-import ./silence { silence_by_window }
+import ./silence { silence_of }
 import ./state { Row, State, Visited }
 
 pub fn add_routes(edit router: http.Router<()>) {
@@ -114,7 +113,7 @@ fn show_percentiles(_: Anyone, request: Request, query: PercentilesQuery) -> Res
   now = Clock.now()
   questions.answer(request, state => {
     Findings { sample: posted, servers, rows: _ } = gather(state, query.server, period)
-    silent = silence_by_window(state, Groups([query.server]), [period], now)[0][0]
+    silent = silence_of(state, query.server, period, now)
     sample = Sample { ..posted, hidden: silent.hidden }
     percentiles = query.p.filter_map(percent => bounds_view(sample, percent))
     Percentiles {

@@ -5,7 +5,7 @@ import ./calendar { Grain, Period, Windows, whole }
 import ./groups { Groups }
 import ./histogram { Count }
 import ./minutes { Minutes, Run, minute_of, minutes_per_day, start_of }
-import ./names { Pattern, is_in_group }
+import ./names { Group, Pattern, is_in_group }
 import ./overlaps { Overlaps }
 import ./state { SlotKey, State, names_minute, servers_in }
 
@@ -145,9 +145,17 @@ pub spec fn are_silences_of(
     and every at, window in windows { is_silence_of(silences[at], state, group, window, now) }
 }
 
+pub fn silence_of(state: State, group: Group, period: Period, now: Moment) -> Silence {
+  claim if state.keeps_key_order() { is_silence_of(result, state, group, period, now) }
+
+  [[only]] = silence_by_group(state, Groups([group]), [period], now)
+    else panic("there's one group and one window")
+  only
+}
+
 // Returns each group's silence in each window. A server's minutes are read once, however many of
 // the groups it's in.
-pub fn silence_by_window(
+pub fn silence_by_group(
   state: State,
   groups: Groups,
   windows: Windows,

@@ -1,8 +1,7 @@
 import ./advice
 import ./duty { Span }
-import ./groups { Groups }
+import ./gathering { Goal, GroupedGoals }
 import ./minutes { start_of }
-import ./review { Goal, Targets }
 import ./silence { silent_minutes }
 
 // Returns whether the rules let 3 requests be stored, when this many were reported.
@@ -53,10 +52,10 @@ test "advice names a server whose hour is folded, when another's minute isn't ye
   state.fold(slot_key("a", minute))
 
   goal = Goal { name: "median", percentile: 50, limit: 20, min_requests: 1 }
-  targets = Targets { groups: Groups([["*"]]), goals: [[goal]] }
+  goals = GroupedGoals(Map.of_pairs([(["*"], [goal])]))
   windows = Period { from: Moment.epoch(), to: minute.end() }.split(:minute, 2)
     else panic("it has two minutes")
-  advised = advice.advise(state, targets, windows, now: minute.end()).suggestions[0]
+  advised = advice.advise(state, goals, windows, now: minute.end()).suggestions[0]
   expect advised.may_settle == 1 and advised.servers == ["a", "b"]
 }
 

@@ -6,14 +6,14 @@ import server/verbs { Verbs }
 import ./advice
 import ./calendar { Grain, Period, Windows }
 import ./evidence { Evidence, Verdict, never_quiet }
-import ./groups { Groups }
+import ./gathering { Goal, GroupedGoals }
 import ./histogram { Count }
 import ./inputs { invalid }
 import ./names { Group }
 import ./numbers
 import ./questions
 import ./reports { RequestCount }
-import ./review { Goal, Targets }
+import ./silence { Silence }
 import ./state { State, Target }
 
 pub fn add_routes(edit router: http.Router<()>) {
@@ -29,7 +29,7 @@ const max_verdicts = 100_000
 // With no `target`, it's about all of them. With no `per`, the whole period is one window.
 data Question is http.Query { from: Moment, to: Moment, per: Grain?, target: List<Text> = [] }
 
-data Scope { targets: Targets, windows: Windows }
+data Scope { goals: GroupedGoals, windows: Windows }
 
 fn Question.scope(self, state: State) -> Scope {
   period = inputs.period(@from, @to)
@@ -44,12 +44,12 @@ fn Question.scope(self, state: State) -> Scope {
     count += 1
   }
 
-  targets = Targets { groups: Groups(by_group.keys()), goals: by_group.values() }
-  grain = @per else return Scope { targets, windows: [period] }
+  goals = GroupedGoals(by_group)
+  grain = @per else return Scope { goals, windows: [period] }
   windows = period.split(grain, max_verdicts / max(count, 1))
     else fail invalid("per", "would make more than 100000 verdicts")
 
-  Scope { targets, windows }
+  Scope { goals, windows }
 }
 
 data VerdictView {
@@ -73,13 +73,12 @@ fn show_verdicts(_: Anyone, request: Request, question: Question) -> Response {
 fn judge(state: State, scope: Scope, now: Moment) -> Verdicts {
   claim State.scan.calls.size <= 1  // however many groups there are
 
-  Scope { targets, windows } = scope
+  Scope { goals, windows } = scope
   var verdicts = List<VerdictView>()
-  for group, found in review.evidence_by_window(state, targets, windows, now).by_group {
-    goals = targets.goals[group]
-    for at, by_window in found.by_goal {
-      for n, evidence in by_window {
-        verdicts.push(verdict_view(goals[at], windows[n], evidence, found.silences[n].minutes))
+  for group in gathering.evidence_by_group(state, goals, windows, now).by_group {
+    for found in group.by_goal {
+      for at, window in windows {
+        verdicts.push(verdict_view(found.goal, window, found.by_window[at], group.silences[at]))
       }
     }
   }
@@ -88,12 +87,7 @@ fn judge(state: State, scope: Scope, now: Moment) -> Verdicts {
   Verdicts { verdicts }
 }
 
-fn verdict_view(
-  goal: Goal,
-  window: Period,
-  evidence: Evidence,
-  silent_minutes: Count,
-) -> VerdictView {
+fn verdict_view(goal: Goal, window: Period, evidence: Evidence, silence: Silence) -> VerdictView {
   Evidence { inside, borderline, hidden, may_lose_edge: _ } = evidence
   both = inside.plus(borderline)
   VerdictView {
@@ -103,7 +97,7 @@ fn verdict_view(
     verdict: evidence.verdict(goal.percentile, goal.min_requests),
     requests: RequestCount { at_least: inside.total(), at_most: both.total() + hidden },
     within_limit: RequestCount { at_least: inside.fast, at_most: both.fast + both.unsure + hidden },
-    silent_minutes,
+    silent_minutes: silence.minutes,
   }
 }
 
@@ -121,8 +115,8 @@ fn show_advice(_: Anyone, request: Request, question: Question) -> Response {
   inputs.refuse_unknown_names(request, question)
   now = Clock.now()
   questions.answer(request, state => {
-    Scope { targets, windows } = question.scope(state)
-    advised = advice.advise(state, targets, windows, now)
+    Scope { goals, windows } = question.scope(state)
+    advised = advice.advise(state, goals, windows, now)
     edges = advised.suggestions.map(suggestion => EdgeView {
       edge_ms: numbers.edge_json(suggestion.edge),
       settles: suggestion.settles,
