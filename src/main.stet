@@ -11,26 +11,18 @@ import server/http
 import server/jobs
 import server/saved_state { Tx }
 import server/saved_state_disk
-import ./gaps
 import ./posting
 import ./questions
-import ./reports
 import ./retries { Fingerprint }
 import ./roster
 import ./state { SlotKey, State, database }
 import ./targets
-import ./verdicts
 
 fn add_routes(edit router: http.Router<()>) {
   posting.add_routes(edit router)
   targets.add_routes(edit router)
   roster.add_routes(edit router)
-
-  router.with(questions.options, group => {
-    gaps.add_routes(edit group)
-    reports.add_routes(edit group)
-    verdicts.add_routes(edit group)
-  })
+  questions.add_routes(edit router)
 
   router.health("/healthz", () => true)
   router.background(

@@ -1,7 +1,7 @@
-// Durations and percentages as the API writes them.
+// Durations, percentages and counts as the API writes them.
 import json { RawJson }
 import ./evidence { Percent }
-import ./histogram { Edge, EdgeOrEnd, no_lower_edge, no_upper_edge }
+import ./histogram { Count, Edge, EdgeOrEnd, no_lower_edge, no_upper_edge }
 
 // Six places make its units nanoseconds. A finer number is refused, and never rounded.
 pub type Millis = Decimal(6) where 0 <= it <= 1_000_000_000
@@ -15,6 +15,9 @@ pub fn edge_json(edge: EdgeOrEnd) -> RawJson? {
 }
 
 pub fn percent_json(percent: Percent) -> RawJson { short_json(percent.text()) }
+
+// Borderline and hidden requests make a count a range.
+pub data RequestCount { at_least: Count, at_most: Count }
 
 // A Decimal's own JSON has all of its places, as in 250.000000.
 fn short_json(decimal: Str) -> RawJson {

@@ -1,32 +1,24 @@
-// The routes that combine histograms over a period and a group of servers.
+// The answers that combine histograms over a period and a group of servers.
 import json { Json, RawJson }
-import server/http { Anyone, Request, Response }
-import server/verbs { Verbs }
+import server/http
 import ./calendar { Period }
 import ./evidence { Percent }
 import ./histogram { Count, Histogram }
 import ./inputs
-import ./numbers
 import ./names { Group, Pattern }
-import ./questions
+import ./numbers { RequestCount }
 import ./rows { is_sample_of }
 import ./sample { Sample }
 import ./silence { silence_of }
 import ./state { Row, State, Visited }
 
-pub fn add_routes(edit router: http.Router<()>) {
-  router.read("GET /servers", list_servers)
-  router.read("GET /histogram", show_histogram)
-  router.read("GET /percentiles", show_percentiles)
-}
-
 data ServerView { name: Text, requests: Count }
-data Servers is Json { servers: List<ServerView> }
+pub data Servers is Json { servers: List<ServerView> }
 
-fn list_servers(_: Anyone, request: Request) -> Response {
-  questions.answer(request, state => Servers {
+pub fn list_servers(state: State) -> Servers {
+  Servers {
     servers: state.reported.all().map(row => ServerView { name: row.key(), requests: row.value() }),
-  })
+  }
 }
 
 // What was found for a question, along with the servers that it came from.
@@ -53,36 +45,31 @@ fn gather(state: State, group: [Pattern], period: Period) -> Findings {
   Findings { sample, servers, rows: visited }
 }
 
-pub data RequestCount { at_least: Count, at_most: Count }
-
 fn request_count(sample: Sample) -> RequestCount {
   RequestCount { at_least: sample.fewest_requests(), at_most: sample.most_requests() }
 }
 
-data HistogramQuery is http.Query { from: Moment, to: Moment, server: Group }
+pub data HistogramQuery is http.Query { from: Moment, to: Moment, server: Group }
 
 data BucketView { above_ms: RawJson?, up_to_ms: RawJson?, count: Count }
 BucketView is Json { writes_null = true }
 
-data HistogramView is Json {
+pub data HistogramView is Json {
   servers: List<Text>,
   requests: RequestCount,
   buckets: List<BucketView>,
   borderline_buckets: List<BucketView>,
 }
 
-fn show_histogram(_: Anyone, request: Request, query: HistogramQuery) -> Response {
-  inputs.refuse_unknown_names(request, query)
+pub fn merged_histogram(state: State, query: HistogramQuery, _now: Moment) -> HistogramView {
   period = inputs.period(query.from, query.to)
-  questions.answer(request, state => {
-    Findings { sample, servers, rows: _ } = gather(state, query.server, period)
-    HistogramView {
-      servers,
-      requests: request_count(sample),
-      buckets: bucket_views(sample.inside),
-      borderline_buckets: bucket_views(sample.borderline),
-    }
-  })
+  Findings { sample, servers, rows: _ } = gather(state, query.server, period)
+  HistogramView {
+    servers,
+    requests: request_count(sample),
+    buckets: bucket_views(sample.inside),
+    borderline_buckets: bucket_views(sample.borderline),
+  }
 }
 
 fn bucket_views(histogram: Histogram) -> List<BucketView> {
@@ -95,34 +82,30 @@ fn bucket_views(histogram: Histogram) -> List<BucketView> {
 
 type Percents = List<Percent> where 1 <= it.size <= 100, "must have 1 to 100 percentiles"
 
-data PercentilesQuery is http.Query { from: Moment, to: Moment, server: Group, p: Percents }
+pub data PercentilesQuery is http.Query { from: Moment, to: Moment, server: Group, p: Percents }
 
 data BoundsView { percentile: RawJson, above_ms: RawJson?, up_to_ms: RawJson? }
 BoundsView is Json { writes_null = true }
 
-data Percentiles is Json {
+pub data Percentiles is Json {
   servers: List<Text>,
   requests: RequestCount,
   percentiles: List<BoundsView>,
   silent_minutes: Count,
 }
 
-fn show_percentiles(_: Anyone, request: Request, query: PercentilesQuery) -> Response {
-  inputs.refuse_unknown_names(request, query)
+pub fn percentile_bounds(state: State, query: PercentilesQuery, now: Moment) -> Percentiles {
   period = inputs.period(query.from, query.to)
-  now = Clock.now()
-  questions.answer(request, state => {
-    Findings { sample: posted, servers, rows: _ } = gather(state, query.server, period)
-    silent = silence_of(state, query.server, period, now)
-    sample = Sample { ..posted, hidden: silent.hidden }
-    percentiles = query.p.filter_map(percent => bounds_view(sample, percent))
-    Percentiles {
-      servers,
-      requests: request_count(sample),
-      percentiles,
-      silent_minutes: silent.minutes,
-    }
-  })
+  Findings { sample: posted, servers, rows: _ } = gather(state, query.server, period)
+  silent = silence_of(state, query.server, period, now)
+  sample = Sample { ..posted, hidden: silent.hidden }
+  percentiles = query.p.filter_map(percent => bounds_view(sample, percent))
+  Percentiles {
+    servers,
+    requests: request_count(sample),
+    percentiles,
+    silent_minutes: silent.minutes,
+  }
 }
 
 fn bounds_view(sample: Sample, percent: Percent) -> BoundsView? {

@@ -1,4 +1,4 @@
-// The routes that say which servers should be posting.
+// The routes that say which servers should be posting, and the list of them.
 import error
 import json { Json }
 import server/http { Anyone, NoLimit, Request, Response }
@@ -6,11 +6,9 @@ import server/rules
 import server/verbs { Verbs }
 import ./duty { Duty, PerMinute, Spans }
 import ./names { Name }
-import ./questions
-import ./state { database }
+import ./state { State, database }
 
 pub fn add_routes(edit router: http.Router<()>) {
-  router.with(questions.options, group => group.read("GET /roster", list))
   router.write("PUT /roster/:name", set)
   router.write("DELETE /roster/:name", remove)
 }
@@ -23,12 +21,10 @@ fn view(name: Str, duty: Duty) -> EntryView {
   EntryView { name, max_per_minute: duty.max_per_minute, spans: duty.spans }
 }
 
-data Roster is Json { roster: List<EntryView> }
+pub data Roster is Json { roster: List<EntryView> }
 
-fn list(_: Anyone, request: Request) -> Response {
-  questions.answer(request, state => Roster {
-    roster: state.roster.all().map(row => view(row.key(), row.value())),
-  })
+pub fn list(state: State) -> Roster {
+  Roster { roster: state.roster.all().map(row => view(row.key(), row.value())) }
 }
 
 data NewEntry is Json { max_per_minute: PerMinute, spans: Spans }

@@ -1,4 +1,4 @@
-// The routes that set, list and remove speed targets.
+// The routes that set and remove speed targets, and the list of them.
 import error
 import json { Json, RawJson }
 import server/http { Anyone, Created, NoLimit, Request, Response }
@@ -7,11 +7,9 @@ import server/verbs { Verbs }
 import ./evidence { MinRequests, Percent }
 import ./names { Group, Name }
 import ./numbers { Millis }
-import ./questions
-import ./state { Target, database }
+import ./state { State, Target, database }
 
 pub fn add_routes(edit router: http.Router<()>) {
-  router.with(questions.options, group => group.read("GET /targets", list))
   router.write("PUT /targets/:name", set)
   router.write("DELETE /targets/:name", remove)
 }
@@ -36,12 +34,10 @@ fn view(name: Str, target: Target) -> TargetView {
   }
 }
 
-data Targets is Json { targets: List<TargetView> }
+pub data Targets is Json { targets: List<TargetView> }
 
-fn list(_: Anyone, request: Request) -> Response {
-  questions.answer(request, state => Targets {
-    targets: state.targets.all().map(row => view(row.key(), row.value())),
-  })
+pub fn list(state: State) -> Targets {
+  Targets { targets: state.targets.all().map(row => view(row.key(), row.value())) }
 }
 
 data NewTarget is Json {

@@ -1,8 +1,7 @@
-// The routes that judge the targets, and advise on those that can't be judged.
+// The answers that judge the targets, and advise on those that can't be judged.
 import error
 import json { Json, RawJson }
-import server/http { Anyone, Request, Response }
-import server/verbs { Verbs }
+import server/http
 import ./advice
 import ./calendar { Grain, Period, Windows }
 import ./evidence { Evidence, Verdict, never_quiet }
@@ -10,28 +9,23 @@ import ./gathering { Goal, GroupedGoals }
 import ./histogram { Count }
 import ./inputs { invalid }
 import ./names { Group }
-import ./numbers
-import ./questions
-import ./reports { RequestCount }
+import ./numbers { RequestCount }
 import ./silence { Silence }
 import ./state { State, Target }
-
-pub fn add_routes(edit router: http.Router<()>) {
-  // The index of 1000 of the largest groups takes most of a request's usual 256 MiB.
-  router.with(http.Options { memory: 512 << 20 }, group => {
-    group.read("GET /verdicts", show_verdicts)
-    group.read("GET /advice", show_advice)
-  })
-}
 
 const max_verdicts = 100_000
 
 // With no `target`, it's about all of them. With no `per`, the whole period is one window.
-data Question is http.Query { from: Moment, to: Moment, per: Grain?, target: List<Text> = [] }
+pub data VerdictsQuery is http.Query {
+  from: Moment,
+  to: Moment,
+  per: Grain?,
+  target: List<Text> = [],
+}
 
 data Scope { goals: GroupedGoals, windows: Windows }
 
-fn Question.scope(self, state: State) -> Scope {
+fn VerdictsQuery.scope(self, state: State) -> Scope {
   period = inputs.period(@from, @to)
   if not @target.all(name => state.targets.has(name)) { fail error.not_found("no such target") }
   var by_group = Map<Group, List<Goal>>(), count = 0
@@ -62,18 +56,12 @@ data VerdictView {
   silent_minutes: Count,
 }
 
-data Verdicts is Json { verdicts: List<VerdictView> }
+pub data Verdicts is Json { verdicts: List<VerdictView> }
 
-fn show_verdicts(_: Anyone, request: Request, question: Question) -> Response {
-  inputs.refuse_unknown_names(request, question)
-  now = Clock.now()
-  questions.answer(request, state => judge(state, question.scope(state), now))
-}
-
-fn judge(state: State, scope: Scope, now: Moment) -> Verdicts {
+pub fn judge(state: State, query: VerdictsQuery, now: Moment) -> Verdicts {
   claim State.scan.calls.size <= 1  // however many groups there are
 
-  Scope { goals, windows } = scope
+  Scope { goals, windows } = query.scope(state)
   var verdicts = List<VerdictView>()
   for group in gathering.evidence_by_group(state, goals, windows, now).by_group {
     for found in group.by_goal {
@@ -109,22 +97,18 @@ data EdgeView {
   servers: List<Text>,
 }
 
-data AdviceView is Json { undecided: Int, edges: List<EdgeView> }
+pub data AdviceView is Json { undecided: Int, edges: List<EdgeView> }
 
-fn show_advice(_: Anyone, request: Request, question: Question) -> Response {
-  inputs.refuse_unknown_names(request, question)
-  now = Clock.now()
-  questions.answer(request, state => {
-    Scope { goals, windows } = question.scope(state)
-    advised = advice.advise(state, goals, windows, now)
-    edges = advised.suggestions.map(suggestion => EdgeView {
-      edge_ms: numbers.edge_json(suggestion.edge),
-      settles: suggestion.settles,
-      may_settle: suggestion.may_settle,
-      targets: suggestion.targets.sorted(),
-      servers: suggestion.servers.sorted(),
-    })
-
-    AdviceView { undecided: advised.undecided, edges }
+pub fn advise(state: State, query: VerdictsQuery, now: Moment) -> AdviceView {
+  Scope { goals, windows } = query.scope(state)
+  advised = advice.advise(state, goals, windows, now)
+  edges = advised.suggestions.map(suggestion => EdgeView {
+    edge_ms: numbers.edge_json(suggestion.edge),
+    settles: suggestion.settles,
+    may_settle: suggestion.may_settle,
+    targets: suggestion.targets.sorted(),
+    servers: suggestion.servers.sorted(),
   })
+
+  AdviceView { undecided: advised.undecided, edges }
 }
