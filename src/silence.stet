@@ -6,7 +6,7 @@ import ./groups { Groups }
 import ./histogram { Count }
 import ./minutes { Minutes, Run, minute_of, minutes_per_day, start_of }
 import ./names { Group, Pattern, is_in_group }
-import ./overlaps { Overlaps }
+import ./silence_totals { Totals }
 import ./state { SlotKey, State, names_minute, servers_in }
 
 // Whether the minute is in one of the server's spans, has ended, and has no post.
@@ -204,20 +204,17 @@ pub fn silence_by_group(
 }
 
 fn silences_of(by_group: [Totals]) -> List<List<Silence>> {
-  claim result.size == by_group.size and every at, totals in by_group { totals.gives(result[at]) }
+  claim result.size == by_group.size
+    and every at, totals in by_group { are_read_from(result[at], totals) }
 
-  by_group.map(totals => totals.silences())
+  by_group.map(totals => silences_in(totals))
 }
 
-// One group's silence so far.
-data Totals { silent: Overlaps, hidden: Overlaps }
+fn silences_in(totals: Totals) -> List<Silence> {
+  claim are_read_from(result, totals)
 
-fn Totals.new(windows: Windows) -> Totals {
-  claim result.are_for(windows) and every at in 0..windows.size {
-    result.silent.total(at) == 0 and result.hidden.total(at) == 0
-  }
-
-  Totals { silent: Overlaps(windows), hidden: Overlaps(windows) }
+  (counts, most) = totals.by_window()
+  List.filled_by(counts.size, at => Silence { minutes: counts[at], hidden: most[at] })
 }
 
 fn add_to_groups(edit by_group: List<Totals>, positions: [Int], found: Minutes, per_minute: Int) {
@@ -225,18 +222,4 @@ fn add_to_groups(edit by_group: List<Totals>, positions: [Int], found: Minutes, 
   claim groups_gained(by_group, old by_group, positions, found, per_minute)
 
   for at in positions { by_group[at].add(found, per_minute) }
-}
-
-fn Totals.add(edit self, found: Minutes, per_minute: Int) {
-  claim @gained(old self, found, per_minute)
-
-  @silent.add(found, 1)
-  @hidden.add(found, per_minute)
-}
-
-fn Totals.silences(self) -> List<Silence> {
-  claim @gives(result)
-
-  (counts, most) = (@silent.totals(), @hidden.totals())
-  List.filled_by(counts.size, at => Silence { minutes: counts[at], hidden: most[at] })
 }

@@ -1,15 +1,14 @@
 // Lemmas about adding up each group's silence.
 part of silence
 
-spec fn Totals.are_for(self, windows: [Period]) -> Bool {
-  @silent.windows.size == windows.size
-    and @hidden.windows == @silent.windows
-    and every at, window in windows { @silent.windows[at] == Run.around(window) }
+spec fn is_for(totals: Totals, windows: [Period]) -> Bool {
+  totals.windows.size == windows.size
+    and every at, window in windows { totals.windows[at] == Run.around(window) }
 }
 
 spec fn are_all_for(by_group: [Totals], windows: [Period]) -> Bool {
   opaque
-  every totals in by_group { totals.are_for(windows) }
+  every totals in by_group { is_for(totals, windows) }
 }
 
 spec fn silent_in(
@@ -40,12 +39,18 @@ spec fn hidden_in(
   })
 }
 
-// Whether they count just those of the servers that are in the group.
-spec fn Totals.count(self, state: State, servers: [Text], group: [Pattern], now: Moment) -> Bool {
+// Whether the totals count just those of the servers that are in the group.
+spec fn counts_group(
+  totals: Totals,
+  state: State,
+  servers: [Text],
+  group: [Pattern],
+  now: Moment,
+) -> Bool {
   opaque
-  @hidden.windows == @silent.windows and every at, window in @silent.windows {
-    @silent.total(at) == silent_in(state, servers, group, window, now)
-      and @hidden.total(at) == hidden_in(state, servers, group, window, now)
+  every at, window in totals.windows {
+    totals.silent_at(at) == silent_in(state, servers, group, window, now)
+      and totals.hidden_at(at) == hidden_in(state, servers, group, window, now)
   }
 }
 
@@ -58,7 +63,7 @@ spec fn are_totals_of(
 ) -> Bool {
   opaque
   by_group.size == groups.all.size
-    and every at, group in groups.all { by_group[at].count(state, servers, group, now) }
+    and every at, group in groups.all { counts_group(by_group[at], state, servers, group, now) }
 }
 
 proof fn new_totals_count_nobody(
@@ -70,24 +75,18 @@ proof fn new_totals_count_nobody(
 ) {
   require by_group.size == groups.all.size
   require every totals in by_group {
-    totals.are_for(windows) and every at in 0..windows.size {
-      totals.silent.total(at) == 0 and totals.hidden.total(at) == 0
-    }
+    is_for(totals, windows)
+      and every at in 0..windows.size { totals.silent_at(at) == 0 and totals.hidden_at(at) == 0 }
   }
 
   claim are_all_for(by_group, windows) and are_totals_of(by_group, state, groups, [], now)
 }
 
-spec fn Totals.gained(self, before: Totals, found: Minutes, per_minute: Int) -> Bool {
+spec fn totals_gained(after: Totals, before: Totals, found: Minutes, per_minute: Int) -> Bool {
   opaque
-  @silent.windows == before.silent.windows
-    and @hidden.windows == before.hidden.windows
-    and every at, window in @silent.windows {
-      @silent.total(at) == before.silent.total(at) + found.count_in(window)
-    }
-    and every at, window in @hidden.windows {
-      @hidden.total(at) == before.hidden.total(at) + per_minute * found.count_in(window)
-    }
+  after.windows == before.windows and every at, window in after.windows {
+    after.gained_at(at, before, found.count_in(window), per_minute)
+  }
 }
 
 // Whether the minutes were added to just the groups at these positions.
@@ -100,7 +99,7 @@ spec fn groups_gained(
 ) -> Bool {
   after.size == before.size and every at, totals in after {
     if positions.has(at) {
-      totals.gained(before[at], found, per_minute)
+      totals_gained(totals, before[at], found, per_minute)
     } else {
       identical(totals, before[at])
     }
@@ -159,7 +158,7 @@ proof fn totals_gain_server(
   if not is_found_of(found, state, server, windows, now) { return }
   if not are_totals_of(before, state, groups, servers, now) { return }
   prove every at, group in groups.all {
-    after[at].count(state, servers + [server], group, now)
+    counts_group(after[at], state, servers + [server], group, now)
   } by {
     group_gains_server(after[at], before[at], found, state, group, servers, server, windows, now)
   }
@@ -176,23 +175,21 @@ proof fn group_gains_server(
   windows: [Period],
   now: Moment,
 ) {
-  require before.count(state, servers, group, now), before.are_for(windows)
+  require counts_group(before, state, servers, group, now), is_for(before, windows)
   require is_found_of(found, state, server, windows, now)
   require if is_in_group(server, group) {
-    after.gained(before, found, max_per_minute(state, server))
+    totals_gained(after, before, found, max_per_minute(state, server))
   } else {
     identical(after, before)
   }
 
-  claim after.count(state, servers + [server], group, now)
+  claim counts_group(after, state, servers + [server], group, now)
 }
 
-spec fn Totals.gives(self, silences: [Silence]) -> Bool {
+spec fn are_read_from(silences: [Silence], totals: Totals) -> Bool {
   opaque
-  silences.size == @silent.windows.size and every at, silence in silences {
-    silence.minutes == @silent.total(at)
-      and at < @hidden.windows.size
-      and silence.hidden == @hidden.total(at)
+  silences.size == totals.windows.size and every at, silence in silences {
+    silence.minutes == totals.silent_at(at) and silence.hidden == totals.hidden_at(at)
   }
 }
 
@@ -206,7 +203,7 @@ proof fn all_totals_are_silences(
   now: Moment,
 ) {
   require silences.size == by_group.size
-    and every at, totals in by_group { totals.gives(silences[at]) }
+    and every at, totals in by_group { are_read_from(silences[at], totals) }
   require are_all_for(by_group, windows), servers.all_distinct(server => server)
   require every group in groups.all { has_roster_of(servers, state, group) }
   claim every each in silences { each.size == windows.size }
@@ -239,7 +236,9 @@ proof fn totals_are_silences(
   windows: [Period],
   now: Moment,
 ) {
-  require totals.gives(silences), totals.are_for(windows), totals.count(state, servers, group, now)
+  require are_read_from(silences, totals),
+    is_for(totals, windows),
+    counts_group(totals, state, servers, group, now)
   require servers.all_distinct(server => server), has_roster_of(servers, state, group)
   claim are_silences_of(silences, state, group, windows, now)
 
