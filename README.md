@@ -111,7 +111,7 @@ src/honesty.stet, src/history.stet, src/hidden.stet and src/recut.stet state the
 - That data from before the roster or `min_requests` opens, on files that the older builds saved, in src/gaps.tests and src/quiet.tests.
 - The largest inputs, in test/largest.py and test/silence.py. That also times years of silence against a minute of it.
 - That a question gets its answer however much of its 30 s it takes, and that posts don't wait for it, in test/long_questions.py and slow/quarter_second.py.
-- That targets get the same verdicts and advice together as alone, in src/overlap.tests, and that overlapping groups cost about as much as identical ones, in test/overlap.py and slow/overlap.py.
+- That targets get the same verdicts and advice together as alone, in src/overlapping_groups.tests, and that overlapping groups cost about as much as identical ones, in test/overlapping_groups.py and slow/overlapping_groups.py.
 - That targets on one group share the cost of reading it, and that a merge costs about the same wherever its new buckets go, in test/cost.py.
 
 The scripts in slow/ take minutes, so they are run by hand. test/harness.py says how.

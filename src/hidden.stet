@@ -20,7 +20,7 @@ pub spec fn hides(state: State, unposted: [Unposted], now: Moment) -> Bool {
 }
 
 // The durations of those that a question is about.
-pub spec fn hidden_in(unposted: [Unposted], group: [Pattern], period: Period) -> [Int] {
+pub spec fn hidden_durations(unposted: [Unposted], group: [Pattern], period: Period) -> [Int] {
   unposted
     .filter(each => is_in_group(each.server, group) and period.has(each.at))
     .map(each => each.took)
@@ -35,12 +35,12 @@ pub proof fn silence_has_room(
   found: Silence,
 ) {
   require hides(state, unposted, now), is_silence_of(found, state, group, period, now)
-  claim hidden_in(unposted, group, period).size <= found.hidden
+  claim hidden_durations(unposted, group, period).size <= found.hidden
 
   window = Run.around(period)
   prove every servers: List<Text> {
     if are_on_roster(servers, state, group) {
-      hidden_in(unposted, group, period).size
+      hidden_durations(unposted, group, period).size
         <= servers.sum(server => most_hidden(state, server, window, now))
     }
   } by {

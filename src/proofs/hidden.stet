@@ -50,7 +50,7 @@ proof fn hidden_are_of_servers(
 
   spec window = Run.around(period)
   claim if are_on_roster(servers, state, group) {
-    hidden_in(unposted, group, period).size
+    hidden_durations(unposted, group, period).size
       <= unposted.count(each => servers.has(each.server) and window.has(minute_of(each.at)))
   }
 

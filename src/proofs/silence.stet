@@ -11,7 +11,7 @@ spec fn are_all_for(by_group: [Totals], windows: [Period]) -> Bool {
   every totals in by_group { is_for(totals, windows) }
 }
 
-spec fn silent_in(
+spec fn group_count_silent(
   state: State,
   servers: [Text],
   group: [Pattern],
@@ -25,7 +25,7 @@ spec fn silent_in(
   })
 }
 
-spec fn hidden_in(
+spec fn group_most_hidden(
   state: State,
   servers: [Text],
   group: [Pattern],
@@ -49,8 +49,8 @@ spec fn counts_group(
 ) -> Bool {
   opaque
   every at, window in totals.windows {
-    totals.silent_at(at) == silent_in(state, servers, group, window, now)
-      and totals.hidden_at(at) == hidden_in(state, servers, group, window, now)
+    totals.silent_at(at) == group_count_silent(state, servers, group, window, now)
+      and totals.hidden_at(at) == group_most_hidden(state, servers, group, window, now)
   }
 }
 
@@ -256,8 +256,8 @@ proof fn members_make_silence(
   now: Moment,
 ) {
   require servers.all_distinct(server => server), has_roster_of(servers, state, group)
-  require silence.minutes == silent_in(state, servers, group, Run.around(window), now)
-  require silence.hidden == hidden_in(state, servers, group, Run.around(window), now)
+  require silence.minutes == group_count_silent(state, servers, group, Run.around(window), now)
+  require silence.hidden == group_most_hidden(state, servers, group, Run.around(window), now)
   claim is_silence_of(silence, state, group, window, now)
 
   asked = Run.around(window)

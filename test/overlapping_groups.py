@@ -1,6 +1,6 @@
 #!/usr/bin/env python3
 # Times targets whose groups overlap against as many whose lists are the same, on the built server.
-# slow/overlap.py does so at full size.
+# slow/overlapping_groups.py does so at full size.
 from datetime import datetime, timedelta, timezone
 
 from harness import Timeline, cost_ratio, get, post_each, running_server, set_entry, set_target
