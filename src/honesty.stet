@@ -141,18 +141,6 @@ pub spec fn Truth.fits_at(self, evidence: Evidence, limit: Int) -> Bool {
     and @hidden.size <= evidence.hidden
 }
 
-// Verdicts add up the tallies of stored histograms, and don't merge the histograms themselves.
-pub proof fn added_tally_is_true(
-  sum: Tally,
-  histogram: Histogram,
-  in_sum: [Int],
-  added: [Int],
-  limit: Edge,
-) {
-  require is_tally_of(sum, in_sum, limit), is_true_of(histogram, added)
-  claim is_tally_of(sum.plus(histogram.tally(limit)), in_sum + added, limit)
-}
-
 pub proof fn verdict_is_true(
   evidence: Evidence,
   truth: Truth,
