@@ -84,7 +84,6 @@ proof fn group_gains_row(
 
   if not is_in_group(row.server, group) { return }
   own = in_group(rows, group)
-  prove in_group(rows + [row], group) == own + [row]
   prove every at, goal in goals {
     after.by_goal[at].is_of(own + [row], goal, windows)
       and after.by_goal[at].allows_for(after.silences)
