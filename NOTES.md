@@ -23,7 +23,6 @@ None.
 
 ### Posts
 - A post has up to 1,000 rising edges, and up to 1,000,000,000 requests in each bucket. Its `minute` is the start of one, and may be any time, past or future.
-- A request that takes exactly as long as an edge is in the bucket below it, as with Prometheus's `le`.
 - A post can't be corrected or removed. Days and servers' names are kept for good, and there's no limit on how many servers post.
 - A retry has the same key, compared exactly, and the same server, minute, edges and counts. It doesn't lengthen its key's day, after which the same post counts as a new one. Under a key that its own address has in use, anything but an exact copy gets 409 `key_reused` and adds nothing. From another address, a retry gets 409 `unsure`, but a different post counts. So does any post without a key, and one that's refused doesn't use up its key.
 
