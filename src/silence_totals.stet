@@ -69,7 +69,7 @@ fn Totals.add_run(edit self, run: Run, per_minute: Int) {
   @change_from(run.to, -1, -per_minute)
 }
 
-// From this minute on, each has this many more silent servers and hidden requests.
+// Gives this minute, and every later one, this many more silent servers and hidden requests.
 fn Totals.change_from(edit self, minute: Int, servers: Int, requests: Int) {
   claim @windows == old @windows and every at, window in @windows {
     changed = max(0, window.to - max(window.from, minute))
